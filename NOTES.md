@@ -1,0 +1,23 @@
+# Notes
+
+## Open questions
+SPEC.md is a brief, so these were decided without the owner.
+
+- **May several switches' counts be added up for one path?** Not here. A witness has to see all of a
+  path's traffic, so one of several parallel spines is never a witness. If no one switch sees it
+  all, as between two racks that each have two uplinks, the path is marked and has no figure.
+- **Should a table be corrected when reports come after it?** Not here. Readers can rely on a table
+  never changing, and the bytes that came too late are logged.
+- **Is the management network trusted?** It's assumed to be. Reports aren't signed, so whoever can
+  reach the port can speak for a switch.
+- **Do the switches' clocks agree?** They're assumed to. A switch's own clock says which minute its
+  traffic belongs to.
+
+## Rules that must always hold
+1. Traffic that several switches saw is counted from only one of them in any given minute.
+2. A report that arrives twice is counted once.
+3. Splitting a record across minutes preserves its bytes exactly.
+4. A layout from before a switch restarted is never used to decode later records.
+5. A figure that may be short is marked: no row looks whole while a report that it needs is lost,
+   undecoded or still to come.
+6. A table that has been published never changes, and nobody sees half of one.
