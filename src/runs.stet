@@ -1,0 +1,139 @@
+// What's known of one run of a switch: its layouts, and the datagrams that are waiting for one.
+import ./datagrams { Datagram, RunId }
+import ./layouts { Flow, Layout, LayoutId }
+import ./minutes { Millis, Minute, start_of }
+import ./problems { Problems }
+import ./receipts { Receipts }
+
+// This is about 70 MB of ordinary datagrams.
+const max_parked = 50_000
+
+pub type Run {
+  pub readonly id: RunId,
+  pub readonly receipts: Receipts,
+  // The latest of these two times in any of its datagrams, decoded or not.
+  pub readonly latest_sent: Millis,
+  pub readonly reported_until: Millis,
+  layouts: Map<LayoutId, Layout> = Map(),
+  // Ids that were given two meanings. There's no telling which one a record has.
+  disputed: Set<LayoutId> = Set(),
+  // Datagrams that couldn't be decoded, by sequence number. They get no receipt, so the minutes
+  // that they may belong to aren't covered.
+  parked: Map<u32, Datagram> = Map(),
+}
+  claim every id, layout in @layouts { layout.run == @id and layout.id == id }
+  claim every _, datagram in @parked { datagram.run == @id }
+
+pub fn Run.new(id: RunId) -> Run {
+  Run { id, receipts: Receipts.new(), latest_sent: id.started, reported_until: id.started }
+}
+
+// Returns the records that can now be counted: the datagram's own, or those that waited for it.
+pub fn Run.receive(edit self, take datagram: Datagram, edit problems: Problems) -> List<Flow> {
+  proved require datagram.run == @id
+  claim @id == old @id
+
+  // A datagram that has a receipt is never counted again, and keeps its receipt.
+  claim if (old @receipts).includes(old datagram.sequence) { result.is_empty() }
+  claim every sequence: Int {
+    if (old @receipts).includes(sequence) { @receipts.includes(sequence) }
+  }
+
+  if @receipts.has(datagram.sequence) or @parked.has(datagram.sequence) {
+    problems.note(:repeated, @id.switch)
+    return []
+  }
+
+  @latest_sent = max(@latest_sent, datagram.sent)
+  @reported_until = max(@reported_until, datagram.reported_until)
+  flows: List<Flow>? = match datagram.kind {
+    :heartbeat => {
+      @receipts.add(datagram)
+      []
+    }
+    :layout => @take_layout(datagram, edit problems)
+    :records => @take_records(datagram, edit problems)
+  }
+
+  if take flows is some(ready) { return ready }
+  if @parked.size < max_parked {
+    @parked[datagram.sequence] = datagram
+  } else {
+    problems.note(:parking_full, @id.switch)
+  }
+
+  []
+}
+
+// Returns the records that were waiting for this layout, or none if it can't be used.
+fn Run.take_layout(edit self, datagram: Datagram, edit problems: Problems) -> List<Flow>? {
+  proved require datagram.run == @id
+
+  layout = layouts.parse(datagram) else {
+    problems.note(:damaged, @id.switch)
+    return none
+  }
+
+  if @disputed.has(layout.id) or (@layouts.get(layout.id) is some(known) and known != layout) {
+    problems.note(:layout_changed, @id.switch)
+    @disputed.add(layout.id)
+    _ = @layouts.swap_remove(layout.id)
+    return none
+  }
+
+  @receipts.add(datagram)
+  if @layouts.put(layout.id, layout) is not none { return [] }
+  @decode_parked(layout.id, edit problems)
+}
+
+fn Run.decode_parked(edit self, layout: LayoutId, edit problems: Problems) -> List<Flow> {
+  var flows = List<Flow>()
+  for sequence in @parked.keys() {
+    datagram = @parked.get(sequence) else panic("only keys that are done have been removed")
+    if datagram.kind is not :records or layouts.id_in(datagram) != layout { continue }
+    if take @take_records(datagram, edit problems) is some(decoded) {
+      flows.append(decoded)
+      _ = @parked.swap_remove(sequence)
+    }
+  }
+
+  flows
+}
+
+// Returns none if the records' layout isn't known, or they're damaged.
+fn Run.take_records(edit self, datagram: Datagram, edit problems: Problems) -> List<Flow>? {
+  proved require datagram.run == @id
+
+  // Records are only given out in exchange for a new receipt.
+  claim if result is some(flows) and not flows.is_empty() {
+    not (old @receipts).includes(datagram.sequence) and @receipts.includes(datagram.sequence)
+  }
+
+  if @receipts.has(datagram.sequence) { return [] }
+  layout = try @layouts.get(try layouts.id_in(datagram))
+  flows = layout.decode(datagram) else {
+    problems.note(:damaged, @id.switch)
+    return none
+  }
+
+  @receipts.add(datagram)
+  flows
+}
+
+pub fn Run.has_undecoded(self) -> Bool { not @parked.is_empty() }
+
+// Gives up on the datagrams that were sent before this minute. They hold nothing from it or from
+// later ones, so they get their receipts, and leave no gap there.
+pub fn Run.forget_before(edit self, minute: Minute, edit problems: Problems) {
+  claim @id == old @id
+
+  for _, datagram in @parked {
+    if datagram.sent < start_of(minute) {
+      problems.note(:never_decoded, @id.switch)
+      @receipts.add(datagram)
+    }
+  }
+
+  @parked.retain((_, datagram) => datagram.sent >= start_of(minute))
+  @receipts.forget_before(minute)
+}

@@ -1,0 +1,73 @@
+import ./senders { Record, Sender }
+
+type Bench { sender: Sender, run: Run, problems: Problems }
+
+fn Bench.new() -> Bench {
+  run = Run.new(RunId { switch: 7, started: 0 })
+  Bench { sender: Sender { id: 7, started: 0 }, run, problems: Problems.new() }
+}
+
+fn Bench.records(edit self, bytes: u64, sent: Int = 1000) -> List<u8> {
+  @sender.records(sent, [Record { from: 1, to: 2, bytes, start: 0, end: sent }])
+}
+
+// Returns the byte counts that can be counted once this has arrived.
+fn Bench.deliver(edit self, bytes: [u8]) -> List<Int> {
+  datagram = datagrams.parse(bytes) else panic("the header is valid")
+  @run.receive(datagram, edit @problems).map(flow => Int(flow.volume.bytes))
+}
+
+test "records wait for their layout" {
+  var bench = Bench.new()
+  layout = bench.sender.layout(0, sampling_rate: 10)
+  expect bench.deliver(bench.records(1)) == [] and bench.deliver(bench.records(2)) == []
+  expect bench.run.has_undecoded()
+
+  expect bench.deliver(layout) == [10, 20] and not bench.run.has_undecoded()
+  expect bench.deliver(bench.records(3)) == [30]
+  expect bench.deliver(bench.sender.layout(2000, sampling_rate: 10)) == []
+  expect bench.problems.lines() == []
+}
+
+test "a repeat is ignored, whether or not the first copy is still parked" {
+  var bench = Bench.new()
+  (layout, records) = (bench.sender.layout(0), bench.records(5))
+  expect bench.deliver(records) == [] and bench.deliver(records) == []
+  expect bench.deliver(layout) == [5]
+  expect bench.deliver(records) == [] and bench.deliver(layout) == []
+  expect bench.problems.lines() == ["3 datagrams ignored as a repeat, most recently from switch 7"]
+}
+
+test "an id with two meanings is no longer used" {
+  var bench = Bench.new()
+  for rate in [1, 2, 1] {
+    _ = bench.deliver(bench.sender.layout(0, sampling_rate: u32(rate)))
+  }
+
+  expect bench.deliver(bench.records(5)) == []
+  expect bench.problems.lines()[0].starts_with("2 datagrams giving a layout's id a second meaning")
+}
+
+test "a damaged datagram leaves a gap in the minutes up to its own, and in no later one" {
+  var bench = Bench.new()
+  _ = bench.deliver(bench.sender.layout(0))
+  expect bench.deliver(bench.records(5, sent: 59_000) + [0]) == []
+  _ = bench.deliver(bench.sender.heartbeat(120_000))
+  bench.run.forget_before(0, edit bench.problems)
+  expect not bench.run.receipts.covers(0) and bench.run.has_undecoded()
+
+  bench.run.forget_before(1, edit bench.problems)
+  expect bench.run.receipts.covers(1) and not bench.run.has_undecoded()
+  expect bench.problems.lines().size == 2
+}
+
+test "only so many datagrams are parked, and the rest count as lost" {
+  var bench = Bench.new()
+  layout = bench.sender.layout(0)
+  for _ in 0..=max_parked { _ = bench.deliver(bench.records(1)) }
+  expect bench.deliver(layout).size == max_parked
+
+  _ = bench.deliver(bench.sender.heartbeat(60_000))
+  expect not bench.run.receipts.covers(0)
+  expect bench.problems.lines()[0].starts_with("1 datagram dropped because too many")
+}
