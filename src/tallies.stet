@@ -1,0 +1,53 @@
+// The bytes that each witness has reported for each path, in the minutes that are still open.
+import ./minutes { Minute, Volume }
+import ./wiring { Switch }
+import ./witnesses { Path }
+
+// One switch's view of one path. Different switches' views are kept apart, and never added up.
+pub data View { path: Path, switch: Switch }
+
+// One minute's bytes. No number of records that could arrive would overflow an i128.
+pub type Tally { bytes: Map<View, i128> = Map() }
+
+pub fn Tally.bytes_in(self, view: View) -> i128 { @bytes.get(view) else 0 }
+
+pub type Tallies {
+  pub readonly first_open: Minute,
+  open: List<Tally> = [],  // These begin at `first_open`, and go on as far as there's traffic.
+}
+
+pub fn Tallies.new(first_open: Minute) -> Tallies { Tallies { first_open } }
+
+spec fn Tallies.total(self, view: View) -> Int { @open.sum(tally => tally.bytes_in(view)) }
+
+// Returns how many of the bytes were too late, since their minutes have been closed.
+pub fn Tallies.add(edit self, view: View, volume: Volume) -> Int {
+  // Every byte goes into one of this view's open minutes, or else is reported as late.
+  claim @total(view) + result == (old self).total(view) + volume.bytes
+  claim if volume.start >= minutes.start_of(@first_open) { result == 0 }
+
+  // No other switch or path gains or loses anything.
+  claim every other: View { other == view or @total(other) == (old self).total(other) }
+
+  spread = volume.spread(@first_open)
+  offset = spread.first - @first_open
+  @open.grow_to(offset + spread.shares.size, Tally {})
+  for index, share in spread.shares {
+    invariant @total(view) == (old self).total(view) + spread.shares[..index].sum()
+
+    @open[offset + index].bytes.get_or_insert(view, 0) += share
+  }
+
+  spread.earlier
+}
+
+// Closes the first open minute, and returns its tally.
+pub fn Tallies.close(edit self) -> Tally {
+  claim @first_open == old @first_open + 1
+  claim every view: View {
+    @total(view) + result.bytes_in(view) == (old self).total(view)
+  }
+
+  @first_open += 1
+  if @open.is_empty() { Tally {} } else { @open.remove(0) }
+}
