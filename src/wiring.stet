@@ -114,3 +114,5 @@ fn Wiring.device(self, name: Str) -> Device { @devices.get(name) else fail Mista
 pub fn Wiring.rack_at(self, address: addr.Addr) -> Rack? { @subnets.longest_match(address) }
 
 pub fn Wiring.switch_with(self, id: SwitchId) -> Switch? { @switches_by_id.get(id) }
+
+pub fn Wiring.name_of(self, switch: Switch) -> Str { @switch_names[Int(switch)] }
