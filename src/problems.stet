@@ -2,6 +2,9 @@
 import ./wiring { SwitchId }
 
 pub table Problem | description: Str {
+  unrecognized    | "not in this format"
+  unknown_switch  | "from a switch that isn't in the wiring map"
+  from_the_future | "dated in the future"
   repeated        | "ignored as a repeat"
   damaged         | "with a damaged layout or record"
   layout_changed  | "giving a layout's id a second meaning"

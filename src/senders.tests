@@ -56,3 +56,15 @@ pub fn Sender.records(edit self, sent: Int, records: [Record], lag: Int = 0) -> 
 
   @datagram(2, sent, lag, body)
 }
+
+// Racks 1 and 2, joined by switches 1, 2 and 3 in a line.
+pub const two_racks = """
+  switch top-a 1
+  switch spine 2
+  switch top-b 3
+  rack a 10.0.1.0/24
+  rack b 10.0.2.0/24
+  link spine top-a top-b
+  link a top-a
+  link b top-b
+  """

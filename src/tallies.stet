@@ -18,6 +18,8 @@ pub type Tallies {
 
 pub fn Tallies.new(first_open: Minute) -> Tallies { Tallies { first_open } }
 
+pub fn Tallies.is_empty(self) -> Bool { @open.is_empty() }
+
 spec fn Tallies.total(self, view: View) -> Int { @open.sum(tally => tally.bytes_in(view)) }
 
 // Returns how many of the bytes were too late, since their minutes have been closed.
