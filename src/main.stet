@@ -1,9 +1,55 @@
+// traffic --wiring FILE --listen HOST:PORT --out FOLDER [--wait DURATION]
 import cli
+import io
+import net
+import ./wiring
+import ./witnesses
+import ./worker
 
 // Merges switches' traffic summaries into a rack-to-rack table for each minute.
-data Options is cli.Cli {}
+data Options {
+  wiring: cli.File,     // the map of racks, switches and links
+  listen: net.Address,  // where the switches send their datagrams
+  out: cli.File,        // the folder to publish the tables in
+  wait: Wait = 5m,      // how long after a minute ends to wait for its reports
+}
+
+Options is cli.Cli {
+  wiring as "--wiring FILE"
+  listen as "--listen HOST:PORT"
+  out as "--out FOLDER"
+  wait as "--wait DURATION"
+}
+
+type Wait = Duration where it > 0s
+
+fn serve(options: Options) -> u8 {
+  map = wiring.parse(io.read_text(options.wiring.path())) catch wiring.BadLine(e) {
+    return io.report(2, "traffic: {options.wiring}: {e}")
+  }
+
+  all = witnesses.find(map)
+  unwatched = all.count_paths_with_none()
+  if unwatched > 0 {
+    Log.line("paths that no one switch sees all of: {unwatched}")
+  }
+
+  folder = options.out.path()
+  io.make_folders(folder)
+
+  // Two workers would each hear only some of the switches, and race to publish.
+  _lock = io.lock("{folder}/", 0s) catch io.Error { reason: :busy, .. } {
+    return io.report(2, "traffic: another worker is publishing in {options.out}")
+  }
+
+  socket = net.listen_udp(options.listen.host, options.listen.port)
+  Console.print("listening on {options.listen}")
+  worker.run(socket, map, all, options.wait, folder) catch e { return io.report(1, "traffic: {e}") }
+
+  0
+}
 
 fn main() -> u8 {
-  _ = cli.read<Options>("traffic") catch e { return cli.report(e) }
-  0
+  options = cli.read<Options>("traffic") catch e { return cli.report(e) }
+  serve(options) catch e { io.report(2, "traffic: {e}") }
 }

@@ -1,0 +1,92 @@
+// These tests run the real main on a simulated network, disk and clock, which starts at 09:00.
+import server/scenarios {
+  CommandResult, HostProcess, read_file, run_command, start_command, udp_connect_to, wait,
+  write_bytes,
+}
+import tasks
+import ./senders { Record, Sender, two_racks }
+
+with scenarios
+
+const arguments = "--wiring map --listen 127.0.0.1:8090 --out out --wait 30s"
+const nine_o_clock = 1_803_891_600_000
+
+fn with_files(scene: fn()) {
+  scenarios.run(main, autostart: false, files: [("map", two_racks), ("bad", "\nrack a")], scene)
+}
+
+fn start_worker() -> HostProcess {
+  process = start_command(arguments)
+  wait(1s)
+  expect process.stdout().starts_with("listening on 127.0.0.1:8090")
+  process
+}
+
+fn send(switch: Sender, bytes: [u8]) {
+  udp_connect_to("switch {switch.id}", 8090)
+  _ = write_bytes("switch {switch.id}", bytes, 1ms)
+}
+
+fn wait_until(seconds: Int) {
+  wait(Moment.from_ms(nine_o_clock + seconds * 1000) - Clock.now())
+}
+
+// Reports 1,000 bytes a second from rack a to b, every 20 s from 09:00 until the given second. The
+// layout is only sent after the first records.
+fn play_switch(id: u32, until: Int) {
+  var switch = Sender { id, started: nine_o_clock }
+  for second in 20..=until by 20 {
+    wait_until(second)
+    end = nine_o_clock + second * 1000
+    record = Record { from: 1, to: 2, bytes: 200, start: end - 20_000, end }
+    send(switch, switch.records(end, [record]))
+    if second == 40 { send(switch, switch.layout(end, sampling_rate: 100)) }
+  }
+}
+
+fn a_to_b(time: Str) -> Text? { (try read_file("out/2027-03-01T{time}Z.csv")).lines()[2] }
+
+test "switches report at the same time, and each one that dies is replaced by the next" {
+  with_files(() => {
+    process = start_worker()
+    _ = tasks.all(() => play_switch(1, 80), () => play_switch(2, 140), () => play_switch(3, 200))
+    wait_until(269)
+    expect a_to_b("0903") is none
+
+    wait_until(332)
+    expect a_to_b("0900") == "a,b,60000,complete,top-a,"
+    expect a_to_b("0901") == "a,b,60000,substituted,spine,top-a:silent"
+    expect a_to_b("0902") == "a,b,60000,substituted,top-b,top-a:silent spine:silent"
+    expect a_to_b("0903") == "a,b,20000,partial,top-b,top-a:silent spine:silent top-b:silent"
+    expect a_to_b("0904") == "a,b,,missing,,top-a:silent spine:silent top-b:silent"
+    expect process.stdout().ends_with("published 2027-03-01T0904Z.csv\n")
+  })
+}
+
+test "a datagram that's refused is logged, and the worker carries on" {
+  with_files(() => {
+    process = start_worker()
+    send(Sender { id: 1, started: 0 }, "nonsense")
+    play_switch(1, 100)
+    expect process.stderr() == "1 datagram not in this format\n"
+    expect a_to_b("0900") == "a,b,60000,complete,top-a,"
+  })
+}
+
+fn refusal(message: Str) -> CommandResult {
+  CommandResult { exit_code: 2, stderr: "traffic: {message}\n" }
+}
+
+test "it refuses to start with a bad map, or beside another worker" {
+  with_files(() => {
+    expect run_command(arguments.replace("map", "none"))
+      == refusal(`"none": no such file or folder`)
+    expect run_command(arguments.replace("map", "bad"))
+      == refusal("bad: line 2: {wiring.Mistake.unknown_line.message}")
+    expect run_command(arguments.replace("30s", "0s")).exit_code == 2
+
+    _ = start_worker()
+    expect run_command(arguments) == refusal("another worker is publishing in out")
+    expect run_command(arguments.replace("out out", "out other")).exit_code == 2
+  })
+}
