@@ -76,6 +76,7 @@ pub fn Collector.close_if_due(edit self, now: Millis) -> ClosedMinute? {
 
 // Closes the oldest open minute without waiting, if it has begun. This is for shutting down.
 pub fn Collector.close_if_begun(edit self, now: Millis) -> ClosedMinute? {
+  if take @close_if_due(now) is some(closed) { return closed }
   if start_of(@tallies.first_open) <= now { @close() } else { none }
 }
 

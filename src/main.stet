@@ -2,6 +2,7 @@
 import cli
 import io
 import net
+import sockets
 import ./wiring
 import ./witnesses
 import ./worker
@@ -22,6 +23,12 @@ Options is cli.Cli {
 }
 
 type Wait = Duration where it > 0s
+
+// How long the last tables may take to publish after a signal.
+const time_to_stop = 2m
+
+// A published table is never changed or removed, since `save_new` is the only way to write a file.
+claim never uses files except [io.save_new, io.sync_parent, io.make_folders, io.lock, io.read_text]
 
 fn serve(options: Options) -> u8 {
   map = wiring.parse(io.read_text(options.wiring.path())) catch wiring.BadLine(e) {
@@ -51,5 +58,9 @@ fn serve(options: Options) -> u8 {
 
 fn main() -> u8 {
   options = cli.read<Options>("traffic") catch e { return cli.report(e) }
-  serve(options) catch e { io.report(2, "traffic: {e}") }
+  (exit_code, _) = sockets.until_signal([:term, :int, :hup], time_to_stop, () => {
+    serve(options) catch e { io.report(2, "traffic: {e}") }
+  })
+
+  exit_code
 }

@@ -1,7 +1,7 @@
 // These tests run the real main on a simulated network, disk and clock, which starts at 09:00.
 import server/scenarios {
-  CommandResult, HostProcess, read_file, run_command, start_command, udp_connect_to, wait,
-  write_bytes,
+  CommandResult, HostProcess, power_loss, read_file, run_command, set_disk_fault, start_command,
+  udp_connect_to, wait, write_bytes,
 }
 import tasks
 import ./senders { Record, Sender, two_racks }
@@ -88,5 +88,72 @@ test "it refuses to start with a bad map, or beside another worker" {
     _ = start_worker()
     expect run_command(arguments) == refusal("another worker is publishing in out")
     expect run_command(arguments.replace("out out", "out other")).exit_code == 2
+  })
+}
+
+fn stop(process: HostProcess) -> Int? {
+  process.signal(:term)
+  process.wait_for_exit(1m)
+}
+
+test "stopping publishes the open minutes, and the next worker leaves them as they are" {
+  with_files(() => {
+    first = start_worker()
+    play_switch(1, 80)
+    expect stop(first) == 0
+    expect a_to_b("0900") == "a,b,60000,complete,top-a," and a_to_b("0902") is none
+    published = a_to_b("0901")
+    expect published == "a,b,20000,partial,top-a,top-a:silent spine:silent top-b:silent"
+
+    second = start_worker()
+    play_switch(3, 220)
+    expect a_to_b("0900") == "a,b,60000,complete,top-a," and a_to_b("0901") == published
+    expect a_to_b("0902") == "a,b,60000,substituted,top-b,top-a:silent spine:silent"
+    expect second.stderr().contains("kept 2027-03-01T0901Z.csv, which was already there")
+  })
+}
+
+test "while the disk is full, reports are still collected, and the tables follow later" {
+  with_files(() => {
+    process = start_worker()
+    set_disk_fault(:full)
+    play_switch(1, 160)
+    expect a_to_b("0900") is none and process.stderr().contains("couldn't publish")
+
+    set_disk_fault(:ok)
+    wait(6s)
+    expect a_to_b(each("0900", "0901")) == "a,b,60000,complete,top-a,"
+  })
+}
+
+test "stopping with a full disk says how many tables were lost" {
+  with_files(() => {
+    process = start_worker()
+    set_disk_fault(:full)
+    wait_until(40)
+    expect stop(process) == 1
+    expect process.stderr().ends_with("traffic: tables that weren't published: 2\n")
+  })
+}
+
+test "whatever fails, a table is there in full or not at all, and stays as it was published" {
+  with_files(() => {
+    process = start_worker()
+    play_switch(1, 80)
+    wait_until(89)
+    simulate(() => wait(2s))
+    seen = read_file("out/2027-03-01T0900Z.csv")
+    was_announced = process.stdout().contains("published 2027-03-01T0900Z.csv")
+
+    process.signal(:kill)
+    _ = process.wait_for_exit(1m)
+    power_loss()
+    expect stop(start_worker()) == 0
+
+    now = read_file("out/2027-03-01T0900Z.csv")
+    if was_announced { expect now is not none and now == seen }
+    for csv in [seen, now] {
+      if csv is some(text) { expect text.lines().size == 5 and text.ends_with("\n") }
+    }
   })
 }

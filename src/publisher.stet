@@ -1,11 +1,14 @@
 // Saves each minute's table as a file of its own.
 import cores
 import io
+import tasks
 import time
 import ./minutes { Minute, start_of }
 import ./tables { ClosedMinute }
 import ./wiring { Wiring }
 import ./witnesses { Witnesses }
+
+const retry_delay = 5s
 
 // Returns a name such as 2027-01-09T1005Z.csv.
 fn file_name(minute: Minute) -> Text {
@@ -14,11 +17,33 @@ fn file_name(minute: Minute) -> Text {
   "{time.date(start)}T{clock.hour.zero_pad(2)}{clock.minute.zero_pad(2)}Z.csv"
 }
 
-pub fn publish(folder: Path, closed: ClosedMinute, map: Wiring, witnesses: Witnesses) {
+// Keeps trying until the table is saved. Once the task is canceled it tries just once more, and
+// returns false if that fails.
+pub fn publish(folder: Path, closed: ClosedMinute, map: Wiring, witnesses: Witnesses) -> Bool {
   // A large table takes a while to write out, and datagrams keep arriving meanwhile.
-  csv = cores.compute(() => Frozen.of(closed.to_csv(map, witnesses))) else fail NoAnswer {}
+  csv = tasks.uncanceled(
+    forever,
+    () => cores.compute(() => Frozen.of(closed.to_csv(map, witnesses))),
+  ) else panic("with no cancel and no deadline, the work is always finished")
+
   name = file_name(closed.minute)
+  loop {
+    is_last_try = tasks.is_canceled()
+    tasks.uncanceled(forever, () => save(folder, name, csv)) catch e {
+      Log.line("couldn't publish {name}: {e}")
+      if is_last_try { return false }
+      _ = tasks.sleep(retry_delay)
+      continue
+    }
+
+    return true
+  }
+}
+
+fn save(folder: Path, name: Str, csv: Str) {
   io.save_new("{folder}/{name}", csv) catch io.Error { reason: :exists, .. } {
+    // It's from an earlier worker, or from a try that failed before its name was on the disk.
+    io.sync_parent("{folder}/{name}")
     return Log.line("kept {name}, which was already there")
   }
 

@@ -32,17 +32,25 @@ fn closed_minutes(take request: queue.Request<ClosedMinute>) -> queue.Response<C
   ClosedMinutes.handle(request)
 }
 
+// Works until the task is canceled, and then publishes what it has of the minutes that are open.
 pub fn run(socket: net.Socket, map: Wiring, witnesses: Witnesses, wait: Duration, folder: Path) {
   with Events = queue.Queue<Event>.new(max_waiting_events),
       ClosedMinutes = queue.Queue<ClosedMinute>.new(max_waiting_minutes) {
-    _ = tasks.all(
-      () => listen(socket),
-      () => tick(),
-      () => collect(map, witnesses, wait),
-      () => while queue.pop(closed_minutes) is :ok(closed) {
-        publisher.publish(folder, closed, map, witnesses)
+    // A cancel stops the first stage. Each of the others ends once it has emptied its queue.
+    (_, _, unpublished) = tasks.all(
+      () => {
+        _ = tasks.race(() => listen(socket), () => tick())
+        queue.close(events)
       },
+      () => tasks.uncanceled(forever, () => collect(map, witnesses, wait)),
+      () => publish_all(folder, map, witnesses),
     )
+
+    if unpublished > 0 {
+      fail error.other("tables that weren't published: {unpublished}")
+    }
+
+    if not tasks.is_canceled() { fail error.other("the socket failed") }
   }
 }
 
@@ -56,8 +64,7 @@ fn listen(socket: net.Socket) {
     match Udp.receive(socket, edit bytes, datagrams.max_size) {
       :ok(_, _) => if not queue.put(events, Event { at: now(), datagram: bytes }) { return }
       :refused | :timed_out => {}
-      :canceled => return
-      :closed | :malformed => fail error.other("the socket failed")
+      :canceled | :closed | :malformed => return
     }
   }
 }
@@ -69,14 +76,29 @@ fn tick() {
 fn collect(map: Wiring, witnesses: Witnesses, wait: Duration) {
   var state = Collector.new(map, witnesses, wait, now())
   while queue.pop(events) is :ok(event) {
-    while state.close_if_due(event.at) is some(closed) {
-      for line in state.take_log_lines() { Log.line(system.unquoted_line(line)) }
-      _ = queue.put(closed_minutes, closed)
-    }
-
+    while take state.close_if_due(event.at) is some(closed) { hand_over(closed, edit state) }
     if event.datagram is some(bytes) { state.receive(bytes, event.at) }
 
     // Let the listener empty the socket, whose buffer is much smaller than the queue.
     _ = tasks.yield_now()
   }
+
+  stopped = now()
+  while take state.close_if_begun(stopped) is some(closed) { hand_over(closed, edit state) }
+  queue.close(closed_minutes)
+}
+
+fn hand_over(take closed: ClosedMinute, edit state: Collector) {
+  for line in state.take_log_lines() { Log.line(system.unquoted_line(line)) }
+  if not queue.put(closed_minutes, closed) { panic("only the collector closes this queue") }
+}
+
+// Returns how many tables had to be given up.
+fn publish_all(folder: Path, map: Wiring, witnesses: Witnesses) -> Int {
+  var unpublished = 0
+  while tasks.uncanceled(forever, () => queue.pop(closed_minutes)) is :ok(closed) {
+    if not publisher.publish(folder, closed, map, witnesses) { unpublished += 1 }
+  }
+
+  unpublished
 }
