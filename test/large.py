@@ -1,0 +1,54 @@
+#!/usr/bin/env python3
+"""Reports a minute of traffic between every pair of many racks, and checks each row."""
+import socket
+import time
+
+from harness import PORT, table, wait_until_read, worker
+from switches import Switch
+
+RACKS, SPINES, RECORDS_PER_DATAGRAM = 1000, 16, 50
+
+
+def subnet(rack):
+    return f"10.{rack // 256}.{rack % 256}"
+
+
+def true_bytes(sender, receiver):
+    return 1 + sender * RACKS + receiver
+
+
+with open("wiring.txt", "w") as wiring:
+    for rack in range(RACKS):
+        print(f"switch t{rack} {rack}\nrack r{rack} {subnet(rack)}.0/24\nlink r{rack} t{rack}", file=wiring)
+    for spine in range(SPINES):
+        print(f"switch s{spine} {RACKS + spine}", file=wiring)
+        print(f"link s{spine}", *(f"t{rack}" for rack in range(RACKS)), file=wiring)
+
+start = (int(time.time()) // 60 - 1) * 60_000
+end = start + 60_000
+hosts = [f"{subnet(rack)}.1" for rack in range(RACKS)]
+
+
+def datagrams_from(rack):
+    switch = Switch(rack, start)
+    paths = [(rack, other) for other in range(RACKS)]
+    paths += [(other, rack) for other in range(RACKS) if other != rack]
+    flows = [(hosts[a], hosts[b], true_bytes(a, b), start, end) for a, b in paths]
+    for at in range(0, len(flows), RECORDS_PER_DATAGRAM):
+        yield switch.records(end, flows[at : at + RECORDS_PER_DATAGRAM], lag=60_000)
+    yield switch.layout(end)
+
+
+# Rack 0's switch is dead.
+with worker("wiring.txt", "3m"), socket.socket(socket.AF_INET, socket.SOCK_DGRAM) as out:
+    for rack in range(1, RACKS):
+        for datagram in datagrams_from(rack):
+            out.sendto(datagram, ("127.0.0.1", PORT))
+        wait_until_read()
+
+rows = table(start)[1:]
+assert len(rows) == RACKS * RACKS and rows[0] == "r0,r0,,missing,,t0:silent", rows[0]
+for index in range(1, len(rows)):
+    a, b = divmod(index, RACKS)
+    source = f"complete,t{a}," if a != 0 else f"substituted,t{b},t0:silent"
+    assert rows[index] == f"r{a},r{b},{true_bytes(a, b)},{source}", rows[index]
