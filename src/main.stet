@@ -22,7 +22,11 @@ Options is cli.Cli {
   wait as "--wait DURATION"
 }
 
-type Wait = Duration where it > 0s
+// Every open minute is held in memory.
+type Wait = Duration where 1s <= it <= 24h
+
+// This holds what arrives while the worker is busy. The system may allow less.
+const socket_buffer_bytes = 32 << 20
 
 // How long the last tables may take to publish after a signal.
 const time_to_stop = 2m
@@ -50,6 +54,10 @@ fn serve(options: Options) -> u8 {
   }
 
   socket = net.listen_udp(options.listen.host, options.listen.port)
+  if Datagrams.set_option(socket, :receive_buffer, :number(socket_buffer_bytes)) is :failed(_) {
+    Log.line("couldn't enlarge the socket's buffer, so bursts may be lost")
+  }
+
   Console.print("listening on {options.listen}")
   worker.run(socket, map, all, options.wait, folder) catch e { return io.report(1, "traffic: {e}") }
 

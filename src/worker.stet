@@ -19,6 +19,9 @@ import ./witnesses { Witnesses }
 const max_waiting_events = 100_000
 const max_waiting_minutes = 60
 
+// How many datagrams the listener may read before other tasks have a turn.
+const max_burst = 256
+
 // A datagram, or else just the passing of time. Both go through one queue, so a minute is never
 // closed ahead of a datagram that was read in time for it.
 data Event { at: Millis, datagram: List<u8>? }
@@ -62,15 +65,26 @@ fn listen(socket: net.Socket) {
   loop {
     var bytes = List<u8>()
     match Udp.receive(socket, edit bytes, datagrams.max_size) {
-      :ok(_, _) => if not queue.put(events, Event { at: now(), datagram: bytes }) { return }
-      :refused | :timed_out => {}
+      :ok(_, _) => if not pass_on(bytes) { return }
+      :refused | :timed_out => continue
       :canceled | :closed | :malformed => return
+    }
+
+    // `receive` gives the collector a turn each time, so by itself it couldn't get ahead of a
+    // burst.
+    for _ in 0..max_burst {
+      var more = List<u8>()
+      :ok(_, _) = Udp.receive_now(socket, edit more, datagrams.max_size) else break
+      if not pass_on(more) { return }
     }
   }
 }
 
+// Returns false if the task has been canceled.
+fn pass_on(take datagram: List<u8>?) -> Bool { queue.put(events, Event { at: now(), datagram }) }
+
 fn tick() {
-  while tasks.sleep(1s) is :woke and queue.put(events, Event { at: now(), datagram: none }) {}
+  while tasks.sleep(1s) is :woke and pass_on(none) {}
 }
 
 fn collect(map: Wiring, witnesses: Witnesses, wait: Duration) {
