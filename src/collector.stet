@@ -2,13 +2,13 @@
 // ports.
 import ./datagrams
 import ./layouts { Flow }
-import ./minutes { Millis, Minute, end_of, minute_of, start_of }
+import ./minutes { Millis, Minute, minute_of, start_of }
 import ./problems { Problems }
 import ./reporters { Reporter }
 import ./tables { ClosedMinute }
 import ./tallies { Tallies, View }
 import ./wiring { Switch, Wiring }
-import ./witnesses { Path, Witnesses }
+import ./witnesses { RackPath, Witnesses }
 
 // A switch whose clock is further ahead would put its traffic in the wrong minutes.
 const max_clock_lead_ms = 10_000
@@ -58,7 +58,7 @@ fn Collector.count(edit self, switch: Switch, flow: Flow) {
     return
   }
 
-  path = Path { from, to }
+  path = RackPath { from, to }
   if @witnesses.of(path).has(switch) {
     @late_bytes += @tallies.add(View { path, switch }, flow.volume)
   }

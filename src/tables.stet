@@ -3,7 +3,7 @@ import ./minutes { Minute }
 import ./reporters { Coverage }
 import ./tallies { Tally, View }
 import ./wiring { Rack, Switch, Wiring }
-import ./witnesses { Path, Witnesses }
+import ./witnesses { RackPath, Witnesses }
 
 // All that's known of a minute once its reports are no longer awaited.
 pub data ClosedMinute {
@@ -21,12 +21,12 @@ data Figure { status: Status, witness: Switch, bytes: i128 }
 
 fn ClosedMinute.is_whole(self, switch: Switch) -> Bool { @coverage[Int(switch)] is :complete }
 
-fn ClosedMinute.seen_by(self, switch: Switch, path: Path) -> i128 {
+fn ClosedMinute.seen_by(self, switch: Switch, path: RackPath) -> i128 {
   @tally.bytes_in(View { path, switch })
 }
 
 // Returns none if nothing is known of the path. `candidates` are its witnesses, best first.
-fn ClosedMinute.figure_for(self, path: Path, candidates: [Switch]) -> Figure? {
+fn ClosedMinute.figure_for(self, path: RackPath, candidates: [Switch]) -> Figure? {
   // A figure is the count of just one of the path's witnesses, the one that it names.
   claim if result is some(figure) {
     candidates.has(figure.witness)
@@ -69,7 +69,7 @@ pub fn ClosedMinute.to_csv(self, map: Wiring, all: Witnesses) -> Text {
   var csv = "from,to,bytes,status,witness,gaps\n"
   for from, from_name in map.rack_names {
     for to, to_name in map.rack_names {
-      path = Path { from: Rack(from), to: Rack(to) }
+      path = RackPath { from: Rack(from), to: Rack(to) }
       candidates = all.of(path)
       cells = match @figure_for(path, candidates) {
         some(figure) => "{figure.bytes},{figure.status.name},{map.name_of(figure.witness)}"

@@ -18,7 +18,7 @@ fn table_for(switches: [(Coverage, ByteCount)]) -> Text {
   map = wiring.parse(in_a_line)
   var open = Tallies.new(0)
   for index, (_, bytes) in switches {
-    view = View { path: Path { from: Rack(0), to: Rack(1) }, switch: Switch(index) }
+    view = View { path: RackPath { from: Rack(0), to: Rack(1) }, switch: Switch(index) }
     _ = open.add(view, Volume { start: 0, end: 0, bytes })
   }
 

@@ -1,10 +1,10 @@
 // The bytes that each witness has reported for each path, in the minutes that are still open.
 import ./minutes { Minute, Volume }
 import ./wiring { Switch }
-import ./witnesses { Path }
+import ./witnesses { RackPath }
 
 // One switch's view of one path. Different switches' views are kept apart, and never added up.
-pub data View { path: Path, switch: Switch }
+pub data View { path: RackPath, switch: Switch }
 
 // One minute's bytes. No number of records that could arrive would overflow an i128.
 pub type Tally { bytes: Map<View, i128> = Map() }

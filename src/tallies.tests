@@ -1,7 +1,7 @@
 import ./wiring { Rack }
 
 fn view_of(switch: Size) -> View {
-  View { path: Path { from: Rack(0), to: Rack(1) }, switch: Switch(switch) }
+  View { path: RackPath { from: Rack(0), to: Rack(1) }, switch: Switch(switch) }
 }
 
 test "each switch's bytes add up in each minute, apart from the others'" {

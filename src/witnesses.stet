@@ -5,7 +5,7 @@
 import ./wiring { Rack, Switch, Wiring }
 
 // The traffic in one direction between two racks, or within one.
-pub data Path { from: Rack, to: Rack }
+pub data RackPath { from: Rack, to: Rack }
 
 pub type Witnesses {
   pub readonly rack_count: Size,
@@ -26,7 +26,7 @@ pub fn find(map: Wiring) -> Witnesses {
 }
 
 // Returns the path's witnesses in order of preference, which is nearest to the sender first.
-pub fn Witnesses.of(self, path: Path) -> [Switch] {
+pub fn Witnesses.of(self, path: RackPath) -> [Switch] {
   @by_path[Int(path.from) * @rack_count + Int(path.to)]
 }
 

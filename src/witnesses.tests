@@ -10,7 +10,7 @@ const devices = """
 
 fn names(links: Str, from: Size, to: Size) -> Text {
   map = wiring.parse("{devices}\n{links.replace(";", "\n")}")
-  path = Path { from: Rack(from), to: Rack(to) }
+  path = RackPath { from: Rack(from), to: Rack(to) }
   find(map).of(path).map(switch => copy map.switch_names[Int(switch)]).join(" ")
 }
 
