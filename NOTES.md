@@ -21,3 +21,17 @@ SPEC.md is a brief, so these were decided without the owner.
 5. A figure that may be short is marked: no row looks whole while a report that it needs is lost,
    undecoded or still to come.
 6. A table that has been published never changes, and nobody sees half of one.
+
+## Other rules that a user would notice
+- Traffic is assumed to follow the shortest routes in the wiring map. The map is read only at startup.
+- A record with an address that's in no rack is left out, and logged.
+- A record's bytes are spread evenly over its time. What rounding leaves over goes to later minutes.
+- A datagram that's dated more than 10 seconds ahead of the worker's clock is refused.
+- Up to 50,000 undecoded datagrams are parked for each run of a switch, and any more count as lost.
+  One is given up once the minute in which it was sent is closed.
+- If a run gives a layout's id two meanings, that id is unusable until the switch restarts.
+- Only the tables are saved. A worker that starts publishes each minute whose wait isn't over, with
+  what it missed marked, and keeps any table that's already there. Older minutes get no table, and
+  nor do the empty ones when the clock leaps forward by over a day.
+- A save that fails is tried again every 5 seconds. Collecting goes on until 60 tables are waiting.
+- Only one worker at a time can publish in a folder.
