@@ -22,7 +22,7 @@ The last command prints one row from each of three minutes:
 A minute's table is saved under a name like 2027-01-09T1005Z.csv once the minute has been over for
 `--wait`, which is `5m` unless you set it. SIGTERM, SIGHUP or Ctrl-C publishes the open minutes as
 they stand. The exit code is then 0, or 1 if a table couldn't be saved. It's 2 if the worker couldn't
-start. Whatever is left out of the tables is summed up on standard error once a minute.
+start. Refused datagrams and late bytes are summed up on standard error once a minute.
 
 ## The wiring map
 [demo/wiring.txt](demo/wiring.txt) is an example. A name has to be declared before it's linked.
