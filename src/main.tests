@@ -4,7 +4,7 @@ import server/scenarios {
   udp_connect_to, wait, write_bytes,
 }
 import tasks
-import ./senders { Record, Sender, two_racks }
+import ./senders { Order, Record, Sender, layout_body, two_racks }
 
 with scenarios
 
@@ -70,6 +70,30 @@ test "a datagram that's refused is logged, and the worker carries on" {
     play_switch(1, 100)
     expect process.stderr() == "1 datagram not in this format\n"
     expect a_to_b("0900") == "a,b,60000,complete,top-a,"
+  })
+}
+
+test "a datagram may have 9,000 bytes, and a longer one counts as lost" {
+  with_files(() => {
+    _ = start_worker()
+    wait_until(60)
+    var switch = Sender { id: 1, started: nine_o_clock }
+    (size, end) = (each(9000, 9002), nine_o_clock + 60_000)
+
+    // The layout is padded with unknown fields that have no width.
+    var layout = switch.datagram(1, end, 60_000, layout_body(Order.source_first.fields))
+    layout.grow_to(size, 0)
+    send(switch, layout)
+    record = Record { from: 1, to: 2, bytes: 1, start: nine_o_clock, end }
+    send(switch, switch.records(end, List.filled(373, record)))
+
+    wait_until(92)
+    expect a_to_b("0900")
+      == if size == 9000 {
+        "a,b,373,complete,top-a,"
+      } else {
+        "a,b,,missing,,top-a:undecoded spine:silent top-b:silent"
+      }
   })
 }
 

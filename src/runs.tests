@@ -29,6 +29,31 @@ test "records wait for their layout" {
   expect bench.problems.lines() == []
 }
 
+test "records that wait for one layout don't hold up those that wait for another" {
+  var bench = Bench.new()
+  first = bench.sender.layout(0)
+  bench.sender.layout_id = 2
+  second = bench.sender.layout(0, sampling_rate: 10)
+  for (id, bytes) in [(1, 1), (2, 2), (1, 3), (2, 4)] {
+    bench.sender.layout_id = u16(id)
+    expect bench.deliver(bench.records(u64(bytes))) == []
+  }
+
+  expect bench.deliver(second) == [20, 40] and bench.run.has_undecoded()
+  expect bench.deliver(first).sorted() == [1, 3] and not bench.run.has_undecoded()
+}
+
+test "damaged datagrams don't hold up the records that are parked behind them" {
+  var bench = Bench.new()
+  layout = bench.sender.layout(0)
+  expect bench.deliver(bench.sender.layout(0) + [0]) == []
+  expect bench.deliver(bench.records(1) + [0]) == [] and bench.deliver(bench.records(2)) == []
+
+  expect bench.deliver(layout) == [2] and bench.run.has_undecoded()
+  expect bench.problems.lines()
+    == ["2 datagrams with a damaged layout or record, most recently from switch 7"]
+}
+
 test "a repeat is ignored, whether or not the first copy is still parked" {
   var bench = Bench.new()
   (layout, records) = (bench.sender.layout(0), bench.records(5))
@@ -59,6 +84,20 @@ test "a damaged datagram leaves a gap in the minutes up to its own, and in no la
   bench.run.forget_before(1, edit bench.problems)
   expect bench.run.receipts.covers(1) and not bench.run.has_undecoded()
   expect bench.problems.lines().size == 2
+}
+
+test "an undecoded datagram leaves a gap in a minute that began just as it was sent" {
+  var bench = Bench.new()
+  (layout, sent) = (bench.sender.layout(0), each(59_999, 60_000, 60_001))
+  _ = bench.deliver(bench.sender.heartbeat(10_000))
+  _ = bench.deliver(bench.records(5, sent))
+  _ = bench.deliver(bench.sender.heartbeat(120_000))
+  bench.run.forget_before(1, edit bench.problems)
+
+  is_awaited = sent >= 60_000
+  expect bench.run.receipts.covers(1) != is_awaited and bench.run.has_undecoded() == is_awaited
+  expect bench.deliver(layout).size == if is_awaited { 1 } else { 0 }
+  expect bench.run.receipts.covers(1)
 }
 
 test "only so many datagrams are parked, and the rest count as lost" {
