@@ -29,7 +29,8 @@ SPEC.md is a brief, so these were decided without the owner.
 - A datagram that's dated more than 10 seconds ahead of the worker's clock is refused.
 - Up to 50,000 undecoded datagrams are parked for each run of a switch, and any more count as lost.
   One is given up once the minute in which it was sent is closed.
-- If a run gives a layout's id two meanings, that id is unusable until the switch restarts.
+- If a run gives a layout's id two meanings, that id is unusable until the switch restarts. The
+  switch is `inconsistent` in the run's open minutes, up to the latest datagram that had arrived.
 - Only the tables are saved. A worker that starts publishes each minute whose wait isn't over, with
   what it missed marked, and keeps any table that's already there. Older minutes get no table, and
   nor do the empty ones when the clock leaps forward by over a day.

@@ -44,7 +44,7 @@ The columns are `from,to,bytes,status,witness,gaps`, and every ordered pair of r
 | `complete` | The preferred witness reported the whole minute |
 | `substituted` | It didn't, so the figure is from the next witness that did |
 | `partial` | None did. This is the largest of their counts, and may be short |
-| `missing` | None did, and none reported any traffic, so `bytes` is empty |
+| `missing` | None did, and none reported traffic that can be used, so `bytes` is empty |
 
 `gaps` says what was wrong with each witness that fell short, as in `top-web:silent`, or is
 `no_witness` if no one switch sees all of the path.
@@ -56,6 +56,7 @@ The columns are `from,to,bytes,status,witness,gaps`, and every ordered pair of r
 | `restarted` | It restarted before it had reported the minute, or wasn't running yet |
 | `undecoded` | A report is damaged, or its layout hasn't arrived |
 | `lost` | A datagram never arrived, perhaps because the worker wasn't running |
+| `inconsistent` | It contradicted itself, so its count may be wrong either way, and isn't used |
 
 ## What's proved, and what's only tested
 **Proved:**

@@ -78,6 +78,48 @@ test "shutting down closes each minute that has begun" {
   })
 }
 
+// Returns the rows from a to b of the first four minutes, which are open until all has arrived.
+fn rows_after(arrivals: [List<u8>]) -> List<Text> {
+  map = wiring.parse(two_racks)
+  all = witnesses.find(map)
+  var collector = Collector.new(map, all, 5m, 0), rows = List<Text>()
+  for bytes in arrivals { collector.receive(bytes, 300_000) }
+  while collector.a_to_b(540_000) is some(row) { rows.push(row) }
+  rows
+}
+
+// Reports 10 bytes from a to b, just as the minute ends.
+fn Sender.report(edit self, minute: Minute) -> List<u8> {
+  end = minutes.end_of(minute)
+  @records(end, [Record { from: 1, to: 2, bytes: 10, start: end - 1000, end }])
+}
+
+const top_a_is_inconsistent = "a,b,,missing,,top-a:inconsistent spine:silent top-b:silent"
+
+test "records that were decoded before their layout was disputed give no figure" {
+  var switch = Sender { id: 1, started: 0 }
+  layouts = [switch.layout(0, sampling_rate: 1), switch.layout(30_000, sampling_rate: 100)]
+  reports = [switch.report(0), switch.report(1), switch.report(2)]
+
+  // Either meaning may be the one that arrives last.
+  last = each(0, 1)
+  rows = rows_after([layouts[1 - last]] + reports + [layouts[last]])
+  expect rows[each(0..3)] == top_a_is_inconsistent
+}
+
+test "after a dispute, a layout with a new id makes later minutes whole again" {
+  var switch = Sender { id: 1, started: 0 }
+  var arrivals: List<List<u8>> = [switch.layout(0), switch.report(0), switch.layout(119_999, 100)]
+  switch.layout_id = 2
+  arrivals.append([switch.layout(119_999, 100), switch.report(2), switch.report(3)])
+  expect rows_after(arrivals) == [
+    top_a_is_inconsistent,
+    top_a_is_inconsistent,
+    "a,b,1000,complete,top-a,",
+    "a,b,1000,complete,top-a,",
+  ]
+}
+
 // The rest of this file plays out true traffic past three unreliable switches, and compares the
 // tables with the truth. A switch acts every 25 s, so its reports straddle the minutes.
 const turn_ms = 25_000

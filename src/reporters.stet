@@ -8,11 +8,12 @@ import ./runs { Run }
 // Whether a switch's count for a minute is whole, or else why it may be short.
 pub type Coverage =
   | complete
-  | silent     // Nothing that it sent after the minute has arrived.
-  | behind     // It's been heard from since, but hadn't finished reporting the minute.
-  | restarted  // No one run lasted for the whole minute and reported it.
-  | undecoded  // Something that it sent since the minute began couldn't be decoded.
-  | lost       // A datagram that may have held some of the minute never arrived.
+  | inconsistent  // It contradicted itself, so its count may be too large as well as too small.
+  | silent        // Nothing that it sent after the minute has arrived.
+  | behind        // It's been heard from since, but hadn't finished reporting the minute.
+  | restarted     // No one run lasted for the whole minute and reported it.
+  | undecoded     // Something that it sent since the minute began couldn't be decoded.
+  | lost          // A datagram that may have held some of the minute never arrived.
 
 // An earlier run is kept for a while, since its last datagrams may be overtaken by the next run's.
 pub type Reporter { runs: List<Run> = [] }
@@ -34,6 +35,7 @@ pub fn Reporter.receive(edit self, take datagram: Datagram, edit problems: Probl
 // Call `forget_before` with this minute first, so that older trouble isn't held against it.
 pub fn Reporter.coverage(self, minute: Minute) -> Coverage {
   (start, end) = (start_of(minute), end_of(minute))
+  if @runs.any(run => run.is_doubted(minute)) { return :inconsistent }
   if not @runs.any(run => run.latest_sent >= end) { return :silent }
   if not @runs.any(run => run.reported_until >= end) { return :behind }
 

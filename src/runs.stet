@@ -1,7 +1,7 @@
 // What's known of one run of a switch: its layouts, and the datagrams that are waiting for one.
 import ./datagrams { Datagram, RunId }
 import ./layouts { Flow, Layout, LayoutId }
-import ./minutes { Millis, Minute, start_of }
+import ./minutes { Millis, Minute, end_of, start_of }
 import ./problems { Problems }
 import ./receipts { Receipts }
 
@@ -14,6 +14,8 @@ pub type Run {
   // The latest of these two times in any of its datagrams, decoded or not.
   pub readonly latest_sent: Millis,
   pub readonly reported_until: Millis,
+  // If the run has contradicted itself, what it sent up to this time may have been misread.
+  doubted_until: Millis? = none,
   layouts: Map<LayoutId, Layout> = Map(),
   // Ids that were given two meanings. There's no telling which one a record has.
   disputed: Set<LayoutId> = Set(),
@@ -77,7 +79,9 @@ fn Run.take_layout(edit self, datagram: Datagram, edit problems: Problems) -> Li
   if @disputed.has(layout.id) or (@layouts.get(layout.id) is some(known) and known != layout) {
     problems.note(:layout_changed, @id.switch)
     @disputed.add(layout.id)
-    _ = @layouts.swap_remove(layout.id)
+
+    // Any record that has been decoded by this id may have had the other meaning.
+    if @layouts.swap_remove(layout.id) is not none { @doubted_until = @latest_sent }
     return none
   }
 
@@ -121,6 +125,11 @@ fn Run.take_records(edit self, datagram: Datagram, edit problems: Problems) -> L
 }
 
 pub fn Run.has_undecoded(self) -> Bool { not @parked.is_empty() }
+
+// Returns true if this minute may hold records that the run has since put in doubt.
+pub fn Run.is_doubted(self, minute: Minute) -> Bool {
+  @doubted_until is some(until) and start_of(minute) <= until and @id.started < end_of(minute)
+}
 
 // Gives up on the datagrams that were sent before this minute. They hold nothing from it or from
 // later ones, so they get their receipts, and leave no gap there.

@@ -21,7 +21,9 @@ data Figure { status: Status, witness: Switch, bytes: i128 }
 
 fn ClosedMinute.is_whole(self, switch: Switch) -> Bool { @coverage[Int(switch)] is :complete }
 
+// A switch that contradicted itself may have been misread, so its count isn't even a lower bound.
 fn ClosedMinute.seen_by(self, switch: Switch, path: RackPath) -> i128 {
+  if @coverage[Int(switch)] is :inconsistent { return 0 }
   @tally.bytes_in(View { path, switch })
 }
 
@@ -45,7 +47,10 @@ fn ClosedMinute.figure_for(self, path: RackPath, candidates: [Switch]) -> Figure
       and (figure.status is :complete) == (at == 0)
   }
 
-  // A gap never hides traffic that a witness did report.
+  // A count that may have been misread is never published.
+  claim if result is some(figure) { @coverage[Int(figure.witness)] is not :inconsistent }
+
+  // A gap never hides traffic that any other witness did report.
   claim every switch in candidates {
     match result {
       none => @seen_by(switch, path) <= 0

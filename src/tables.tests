@@ -56,6 +56,13 @@ test "with no whole witness, the largest count is marked as partial, and a tie g
     == "a,b,70,partial,spine,top-a:restarted spine:behind top-b:lost"
 }
 
+test "an inconsistent witness's count is passed over, however large it is" {
+  expect a_to_b([(:inconsistent, 9000), (:lost, 70), (:silent, 0)])
+    == "a,b,70,partial,spine,top-a:inconsistent spine:lost top-b:silent"
+  expect a_to_b([(:inconsistent, 9000), (:complete, 90), (:silent, 0)])
+    == "a,b,90,substituted,spine,top-a:inconsistent"
+}
+
 test "knowing nothing isn't shown as zero" {
   expect a_to_b([(:silent, 0), (:silent, 0), (:lost, 0)])
     == "a,b,,missing,,top-a:silent spine:silent top-b:lost"
