@@ -17,7 +17,8 @@ are unsigned and big-endian. Times are milliseconds since 1970, in UTC.
 
 A *run* lasts from one restart to the next, and `started` names it, so no two runs of a switch may
 share that time. A switch also begins a new run if its clock is set back or its sequence numbers run
-out. `sent - lag` can't be before `started`.
+out. So within a run, a higher `sequence` never has an earlier `sent`. `sent - lag` can't be before
+`started`.
 
 A heartbeat has nothing after its header. A switch with nothing else to say should send one every
 ten seconds or so, since that's how an idle switch is told from a silent one.

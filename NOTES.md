@@ -12,6 +12,9 @@ SPEC.md is a brief, so these were decided without the owner.
   reach the port can speak for a switch.
 - **Do the switches' clocks agree?** They're assumed to. A switch's own clock says which minute its
   traffic belongs to.
+- **Should a switch that restarted without saying so be trusted again?** Not until it begins a new
+  run, or the worker restarts, since its datagrams from before and after can't be told apart. Other
+  witnesses stand in. Such a restart is only noticed once two datagrams that disagree have arrived.
 
 ## Rules that must always hold
 1. Traffic that several switches saw is counted from only one of them in any given minute.
@@ -31,6 +34,8 @@ SPEC.md is a brief, so these were decided without the owner.
   One is given up once the minute in which it was sent is closed.
 - If a run gives a layout's id two meanings, that id is unusable until the switch restarts. The
   switch is `inconsistent` in the run's open minutes, up to the latest datagram that had arrived.
+- If a run uses a sequence number at two different times, or sends a higher one earlier, the rest of
+  it is ignored and logged. The switch is `inconsistent` in the run's open minutes and later ones.
 - Only the tables are saved. A worker that starts publishes each minute whose wait isn't over, with
   what it missed marked, and keeps any table that's already there. Older minutes get no table, and
   nor do the empty ones when the clock leaps forward by over a day.

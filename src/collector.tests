@@ -120,6 +120,29 @@ test "after a dispute, a layout with a new id makes later minutes whole again" {
   ]
 }
 
+// The switch restarts at 1:10 with another sampling rate, but keeps its `started`.
+fn hidden_restart() -> List<List<u8>> {
+  var before = Sender { id: 1, started: 0 }, after = Sender { id: 1, started: 0 }
+  [before.layout(0), before.report(0), after.layout(70_000, 100), after.report(1), after.report(2)]
+}
+
+test "a switch that restarts without saying so gives no figure, in any order of arrival" {
+  var left = hidden_restart(), arrivals = List<List<u8>>()
+  while not left.is_empty() { arrivals.push(left.remove(each(0..left.size))) }
+  expect rows_after(arrivals)[..3].all(row => row == top_a_is_inconsistent)
+}
+
+test "a hidden restart is noticed even if its layout is lost, and its next report is overtaken" {
+  sent = hidden_restart()
+  expect rows_after([sent[0], sent[1], sent[4], sent[3]])[each(0..3)] == top_a_is_inconsistent
+}
+
+test "after a hidden restart, a proper one makes later minutes whole again" {
+  var next = Sender { id: 1, started: 120_000 }
+  rows = rows_after(hidden_restart()[..3] + [next.layout(120_000, 7), next.report(2)])
+  expect rows[1] == top_a_is_inconsistent and rows[2] == "a,b,70,complete,top-a,"
+}
+
 // The rest of this file plays out true traffic past three unreliable switches, and compares the
 // tables with the truth. A switch acts every 25 s, so its reports straddle the minutes.
 const turn_ms = 25_000

@@ -8,6 +8,7 @@ pub table Problem | description: Str {
   repeated        | "ignored as a repeat"
   damaged         | "with a damaged layout or record"
   layout_changed  | "giving a layout's id a second meaning"
+  out_of_step     | "ignored from a run whose numbers and times don't agree"
   parking_full    | "dropped because too many were waiting for a layout"
   never_decoded   | "given up on without being decoded"
 }

@@ -4,6 +4,7 @@ import ./layouts { Flow, Layout, LayoutId }
 import ./minutes { Millis, Minute, end_of, start_of }
 import ./problems { Problems }
 import ./receipts { Receipts }
+import ./timelines { Timeline }
 
 // This is about 70 MB of ordinary datagrams.
 const max_parked = 50_000
@@ -16,6 +17,9 @@ pub type Run {
   pub readonly reported_until: Millis,
   // If the run has contradicted itself, what it sent up to this time may have been misread.
   doubted_until: Millis? = none,
+  timeline: Timeline,
+  // Once a datagram has been out of step, there's no telling which side of a restart any is from.
+  is_out_of_step: Bool = false,
   layouts: Map<LayoutId, Layout> = Map(),
   // Ids that were given two meanings. There's no telling which one a record has.
   disputed: Set<LayoutId> = Set(),
@@ -27,7 +31,13 @@ pub type Run {
   claim every _, datagram in @parked { datagram.run == @id }
 
 pub fn Run.new(id: RunId) -> Run {
-  Run { id, receipts: Receipts.new(), latest_sent: id.started, reported_until: id.started }
+  Run {
+    id,
+    receipts: Receipts.new(),
+    latest_sent: id.started,
+    reported_until: id.started,
+    timeline: Timeline.new(),
+  }
 }
 
 // Returns the records that can now be counted: the datagram's own, or those that waited for it.
@@ -41,12 +51,19 @@ pub fn Run.receive(edit self, take datagram: Datagram, edit problems: Problems) 
     if (old @receipts).includes(sequence) { @receipts.includes(sequence) }
   }
 
+  @latest_sent = max(@latest_sent, datagram.sent)
+  if @is_out_of_step or not @timeline.add(datagram) {
+    problems.note(:out_of_step, @id.switch)
+    @is_out_of_step = true
+    @doubted_until = @latest_sent
+    return []
+  }
+
   if @receipts.has(datagram.sequence) or @parked.has(datagram.sequence) {
     problems.note(:repeated, @id.switch)
     return []
   }
 
-  @latest_sent = max(@latest_sent, datagram.sent)
   @reported_until = max(@reported_until, datagram.reported_until)
   flows: List<Flow>? = match datagram.kind {
     :heartbeat => {
@@ -145,4 +162,5 @@ pub fn Run.forget_before(edit self, minute: Minute, edit problems: Problems) {
 
   @parked.retain((_, datagram) => datagram.sent >= start_of(minute))
   @receipts.forget_before(minute)
+  @timeline.forget_before(minute)
 }

@@ -73,6 +73,23 @@ test "an id with two meanings is no longer used" {
   expect bench.problems.lines()[0].starts_with("2 datagrams giving a layout's id a second meaning")
 }
 
+test "a run whose numbers begin again is doubted for as long as it goes on" {
+  var bench = Bench.new()
+  _ = bench.deliver(bench.sender.layout(0))
+  expect bench.deliver(bench.records(5)) == [5]
+  bench.run.forget_before(10, edit bench.problems)
+  expect not bench.run.is_doubted(10)
+
+  bench.sender.sequence = 0
+  for minute in 10..15 {
+    expect bench.deliver(bench.records(5, sent: minute * 60_000)) == []
+    bench.run.forget_before(minute, edit bench.problems)
+    expect bench.run.is_doubted(minute) and not bench.run.is_doubted(minute + 1)
+  }
+
+  expect bench.problems.lines()[0].starts_with("5 datagrams ignored from a run whose numbers")
+}
+
 test "a damaged datagram leaves a gap in the minutes up to its own, and in no later one" {
   var bench = Bench.new()
   _ = bench.deliver(bench.sender.layout(0))
