@@ -20,9 +20,33 @@ pub fn end_of(minute: Minute) -> Int { (minute + 1) * minute_ms }
 // Bytes that flowed at an even pace from `start` up to `end`, or all at once if those are equal.
 pub data Volume { start: Millis, end: Millis, bytes: ByteCount } where start <= end
 
+spec fn Volume.flowed_by(self, at: Int) -> Int {
+  if at <= @start { return 0 }
+  if at >= @end { return @bytes }
+  @bytes * (at - @start) / (@end - @start)
+}
+
+// The bytes that belong to a minute. `shares_are_fair` says what that comes to.
+pub spec fn Volume.share_of(self, minute: Int) -> Int {
+  @flowed_by((minute + 1) * 60_000) - @flowed_by(minute * 60_000)
+}
+
+pub proof fn shares_are_fair(volume: Volume, minute: Minute) {
+  spec share = volume.share_of(minute)
+  spec length = volume.end - volume.start
+  spec overlap = max(min(volume.end, end_of(minute)) - max(volume.start, start_of(minute)), 0)
+
+  // A share is less than a byte away from the minute's exact part of the conversation.
+  claim if length > 0 { -length < share * length - overlap * volume.bytes < length }
+  claim if length == 0 {
+    share == if minute == minute_of(volume.start) { volume.bytes } else { 0 }
+  }
+}
+
 // Returns how many of the bytes had flowed before the time `at`, rounded down.
 pub fn Volume.bytes_before(self, at: Int) -> ByteCount {
   claim result <= @bytes
+  claim result == @flowed_by(at)
 
   if at <= @start { return 0 }
   if at >= @end { return @bytes }
@@ -41,6 +65,13 @@ pub fn Volume.spread(self, from: Minute) -> Spread {
   // Every byte is in exactly one place.
   claim result.earlier + result.shares.sum() == @bytes
 
+  // Each minute gets its own share.
+  claim every minute: Minute {
+    if minute >= from {
+      (result.shares.get(minute - result.first) else 0) == @share_of(minute)
+    }
+  }
+
   // A minute in which the conversation wasn't running gets nothing.
   claim result.first >= from and end_of(result.first) > @start
   claim result.shares.is_empty() or (result.first + result.shares.size - 1) * minute_ms <= @end
@@ -54,6 +85,7 @@ pub fn Volume.spread(self, from: Minute) -> Spread {
   for minute in first..minute_of(@end) + 1 {
     invariant so_far == @bytes_before(minute * minute_ms) and so_far == earlier + shares.sum()
     invariant shares.size == minute - first
+    invariant every index, share in shares { share == @share_of(first + index) }
 
     by_its_end = @bytes_before(end_of(minute))
     shares.push(by_its_end - so_far)

@@ -16,6 +16,11 @@ pub type Tallies {
   open: List<Tally> = [],  // These begin at `first_open`, and go on as far as there's traffic.
 }
 
+// What an open minute holds so far.
+pub spec fn Tallies.bytes_in(self, minute: Int, view: View) -> Int {
+  if @open.get(minute - @first_open) is some(tally) { tally.bytes_in(view) } else { 0 }
+}
+
 pub fn Tallies.new(first_open: Minute) -> Tallies { Tallies { first_open } }
 
 pub fn Tallies.is_empty(self) -> Bool { @open.is_empty() }
@@ -31,11 +36,24 @@ pub fn Tallies.add(edit self, view: View, volume: Volume) -> Int {
   // No other switch or path gains or loses anything.
   claim every other: View { other == view or @total(other) == (old self).total(other) }
 
+  // Each open minute gains exactly its share, and only in this view.
+  claim @first_open == old @first_open
+  claim every minute: Minute, each: View {
+    if minute >= @first_open {
+      gain = if each == view { volume.share_of(minute) } else { 0 }
+      @bytes_in(minute, each) == (old self).bytes_in(minute, each) + gain
+    }
+  }
+
   spread = volume.spread(@first_open)
   offset = spread.first - @first_open
   @open.grow_to(offset + spread.shares.size, Tally {})
   for index, share in spread.shares {
     invariant @total(view) == (old self).total(view) + spread.shares[..index].sum()
+    invariant every minute: Minute, each: View {
+      gain = if each == view { spread.shares[..index].get(minute - spread.first) else 0 } else { 0 }
+      @bytes_in(minute, each) == (old self).bytes_in(minute, each) + gain
+    }
 
     @open[offset + index].bytes.get_or_insert(view, 0) += share
   }
@@ -48,6 +66,15 @@ pub fn Tallies.close(edit self) -> Tally {
   claim @first_open == old @first_open + 1
   claim every view: View {
     @total(view) + result.bytes_in(view) == (old self).total(view)
+  }
+
+  // The tally is that minute's, and the later minutes keep theirs.
+  claim every view: View {
+    result.bytes_in(view) == (old self).bytes_in(old @first_open, view)
+  }
+
+  claim every minute: Minute, view: View {
+    if minute >= @first_open { @bytes_in(minute, view) == (old self).bytes_in(minute, view) }
   }
 
   @first_open += 1
