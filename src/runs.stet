@@ -1,7 +1,7 @@
 // What's known of one run of a switch: its layouts, and the datagrams that are waiting for one.
 import ./datagrams { Datagram, RunId }
 import ./layouts { Flow, Layout, LayoutId }
-import ./minutes { Millis, Minute, end_of, start_of }
+import ./minutes { Millis, Minute, Volume, end_of, start_of }
 import ./problems { Problems }
 import ./receipts { Receipts }
 import ./timelines { Timeline }
@@ -16,7 +16,7 @@ pub type Run {
   pub readonly latest_sent: Millis,
   pub readonly reported_until: Millis,
   // If the run has contradicted itself, what it sent up to this time may have been misread.
-  doubted_until: Millis? = none,
+  pub readonly doubted_until: Millis? = none,
   timeline: Timeline,
   // Once a datagram has been out of step, there's no telling which side of a restart any is from.
   is_out_of_step: Bool = false,
@@ -29,6 +29,9 @@ pub type Run {
 }
   claim every id, layout in @layouts { layout.run == @id and layout.id == id }
   claim every _, datagram in @parked { datagram.run == @id }
+  claim every id in @disputed { not @layouts.has(id) }
+  claim (@doubted_until else 0) <= @latest_sent
+  claim if @is_out_of_step { @doubted_until == @latest_sent }
 
 pub fn Run.new(id: RunId) -> Run {
   Run {
@@ -50,6 +53,24 @@ pub fn Run.receive(edit self, take datagram: Datagram, edit problems: Problems) 
   claim every sequence: Int {
     if (old @receipts).includes(sequence) { @receipts.includes(sequence) }
   }
+
+  // After a datagram that's out of step, nothing more is ever decoded.
+  claim @is_out_of_step == (old @is_out_of_step or not (old @timeline).is_in_step(old datagram))
+  claim if @is_out_of_step { result.is_empty() }
+  claim every next: Datagram {
+    @is_out_of_step
+      or @timeline.is_in_step(next)
+        == ((old @timeline).is_in_step(next) and timelines.agree(old datagram, next))
+  }
+
+  // A layout never changes its meaning. If it's withdrawn, all that was sent so far is in doubt.
+  claim every id, layout in old @layouts {
+    @layouts.get(id) == layout or (@disputed.has(id) and @doubted_until == @latest_sent)
+  }
+
+  claim every id in old @disputed { @disputed.has(id) }
+  claim if old @doubted_until is some(before) { @doubted_until is some(until) and until >= before }
+  claim @latest_sent == max(old @latest_sent, old datagram.sent)
 
   @latest_sent = max(@latest_sent, datagram.sent)
   if @is_out_of_step or not @timeline.add(datagram) {
@@ -87,6 +108,11 @@ pub fn Run.receive(edit self, take datagram: Datagram, edit problems: Problems) 
 // Returns the records that were waiting for this layout, or none if it can't be used.
 fn Run.take_layout(edit self, datagram: Datagram, edit problems: Problems) -> List<Flow>? {
   proved require datagram.run == @id
+
+  // A second meaning is always noticed.
+  claim if layouts.parse(datagram) returns some(layout) {
+    if (old @layouts).get(layout.id) is some(known) and known != layout { @disputed.has(layout.id) }
+  }
 
   layout = layouts.parse(datagram) else {
     problems.note(:damaged, @id.switch)
@@ -145,13 +171,24 @@ pub fn Run.has_undecoded(self) -> Bool { not @parked.is_empty() }
 
 // Returns true if this minute may hold records that the run has since put in doubt.
 pub fn Run.is_doubted(self, minute: Minute) -> Bool {
+  // That's so of every minute in which such a record has any bytes.
+  claim every volume: Volume {
+    if @doubted_until is some(until) and @id.started <= volume.start and volume.end <= until {
+      result or volume.share_of(minute) == 0
+    }
+  }
+
   @doubted_until is some(until) and start_of(minute) <= until and @id.started < end_of(minute)
 }
 
 // Gives up on the datagrams that were sent before this minute. They hold nothing from it or from
 // later ones, so they get their receipts, and leave no gap there.
 pub fn Run.forget_before(edit self, minute: Minute, edit problems: Problems) {
-  claim @id == old @id
+  claim @id == old @id and @latest_sent == old @latest_sent
+
+  // Neither a layout nor a doubt is forgotten.
+  claim @layouts == old @layouts and @disputed == old @disputed
+  claim @doubted_until == old @doubted_until and @is_out_of_step == old @is_out_of_step
 
   for _, datagram in @parked {
     if datagram.sent < start_of(minute) {

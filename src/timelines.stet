@@ -6,12 +6,38 @@ import ./minutes { Millis, Minute, start_of }
 
 data Stamp { sequence: u32, sent: Millis }
 
-pub type Timeline { stamps: List<Stamp> = [] }  // These are in order of their numbers.
+pub type Timeline { stamps: List<Stamp> = [] }
+  claim every j in 0..@stamps.size, i in 0..j {
+    @stamps[i].sequence < @stamps[j].sequence and @stamps[i].sent <= @stamps[j].sent
+  }
 
 pub fn Timeline.new() -> Timeline { Timeline {} }
 
-// Returns false, and changes nothing, if the datagram is out of step.
+// True if one run could have sent both.
+spec fn Stamp.agrees_with(self, datagram: Datagram) -> Bool {
+  (@sequence > datagram.sequence or @sent <= datagram.sent)
+    and (@sequence < datagram.sequence or @sent >= datagram.sent)
+}
+
+pub spec fn agree(one: Datagram, other: Datagram) -> Bool {
+  Stamp { sequence: one.sequence, sent: one.sent }.agrees_with(other)
+}
+
+pub spec fn Timeline.is_in_step(self, datagram: Datagram) -> Bool {
+  every stamp in @stamps { stamp.agrees_with(datagram) }
+}
+
+// Returns false if the datagram is out of step.
 pub fn Timeline.add(edit self, datagram: Datagram) -> Bool {
+  claim result == (old self).is_in_step(datagram)
+
+  // Later datagrams have to agree with this one, as well as with all the earlier ones.
+  claim if result {
+    every next: Datagram {
+      @is_in_step(next) == ((old self).is_in_step(next) and agree(datagram, next))
+    }
+  }
+
   at = @stamps.partition_point(stamp => stamp.sequence < datagram.sequence)
   if @stamps.get(at) is some(next) {
     if next.sequence == datagram.sequence { return next.sent == datagram.sent }
@@ -23,9 +49,13 @@ pub fn Timeline.add(edit self, datagram: Datagram) -> Bool {
   true
 }
 
-// Forgets the datagrams from before this minute, except the last. Whatever is sent from now on and
-// is out of step with one of them is out of step with that one too.
+// Forgets the datagrams from before this minute, except the last.
 pub fn Timeline.forget_before(edit self, minute: Minute) {
+  // That changes the verdict on nothing that's sent in this minute or later.
+  claim every next: Datagram {
+    if next.sent >= start_of(minute) { @is_in_step(next) == (old self).is_in_step(next) }
+  }
+
   count = @stamps.partition_point(stamp => stamp.sent < start_of(minute))
   if count > 1 { @stamps.remove_range(0, count - 1) }
 }
