@@ -48,8 +48,10 @@ pub fn Collector.receive(edit self, bytes: [u8], now: Millis) {
   switch = @map.switch_with(id) else return @problems.note(:unknown_switch, id)
   if datagram.sent > now + max_clock_lead_ms { return @problems.note(:from_the_future, id) }
 
-  flows = @reporters[Int(switch)].receive(datagram, edit @problems)
-  for flow in flows { @count(switch, flow) }
+  reports = @reporters[Int(switch)].receive(datagram, edit @problems)
+  for report in reports {
+    for flow in report.flows { @count(switch, flow) }
+  }
 }
 
 fn Collector.count(edit self, switch: Switch, flow: Flow) {

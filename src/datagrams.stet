@@ -29,6 +29,16 @@ pub fn parse(bytes: [u8]) -> Datagram? {
     bytes.be32(4) == datagram.run.switch and bytes.be64(8) == u64(datagram.run.started)
   }
 
+  // Its number and times, on which judging a minute rests, are the header's too.
+  claim if result is some(datagram) {
+    bytes.be32(16) == datagram.sequence
+      and bytes.be64(20) == u64(datagram.sent)
+      and bytes.be32(28) is some(lag)
+      and datagram.reported_until == datagram.sent - lag
+      and (datagram.kind is :records) == (bytes[3] == 2)
+      and datagram.body == bytes[32..]
+  }
+
   if bytes.size < header_size or not bytes.starts_with("TC1") { return none }
   kind = try Kind.all.get(bytes[3])
   run = RunId { switch: try bytes.be32(4), started: try Millis.of(try bytes.be64(8)) }

@@ -32,6 +32,21 @@ table FieldKind | code: u8 | is_address: Bool {
 // A decoded record. Its bytes have been scaled up by the sampling rate.
 pub data Flow { source: addr.Addr, destination: addr.Addr, volume: Volume }
 
+// All the records of one datagram. Only `Layout.decode` can make one.
+pub type Report {
+  pub readonly run: RunId,
+  pub readonly sequence: u32,
+  pub readonly sent: Millis,
+  pub readonly flows: List<Flow>,
+}
+  claim every flow in @flows {
+    @run.started <= flow.volume.start and flow.volume.end <= @sent
+  }
+
+pub spec fn Report.is_of(self, datagram: Datagram) -> Bool {
+  @run == datagram.run and @sequence == datagram.sequence and @sent == datagram.sent
+}
+
 const id_size = 2
 const fields_offset = id_size + 4
 
@@ -72,17 +87,22 @@ fn find_field(fields: [(u8, Field)], kind: FieldKind) -> Field? {
 }
 
 // Returns all of a datagram's records, or none if any of them is damaged.
-pub fn Layout.decode(self, datagram: Datagram) -> List<Flow>? {
+pub fn Layout.decode(self, datagram: Datagram) -> Report? {
   // A layout from before a switch restarted is never used to decode later records. Other modules
   // have no other way to use a layout, and every call has to prove this.
   proved require @run == datagram.run and id_in(datagram) == @id
+
+  // No record is left out.
+  claim if result is some(report) {
+    report.is_of(datagram) and id_size + report.flows.size * @record_size == datagram.body.size
+  }
 
   records = datagram.body[id_size..]
   if records.size % @record_size != 0 { return none }
 
   var flows = List<Flow>()
   for record in records.chunks(@record_size) { flows.push(try @decode_one(record, datagram.sent)) }
-  flows
+  Report { run: @run, sequence: datagram.sequence, sent: datagram.sent, flows }
 }
 
 fn Layout.decode_one(self, record: [u8], sent: Millis) -> Flow? {

@@ -10,7 +10,8 @@ fn layout_of(fields: [u8], sampling_rate: u32 = 1) -> Layout? {
 }
 
 fn decoded(fields: [u8], records: [u8], sampling_rate: u32 = 1) -> List<Flow>? {
-  (try layout_of(fields, sampling_rate)).decode(datagram(2, concat([[0, 1], records])))
+  layout = try layout_of(fields, sampling_rate)
+  (try layout.decode(datagram(2, concat([[0, 1], records])))).flows
 }
 
 const small: [u8; 10] = [1, 4, 2, 4, 3, 1, 4, 1, 5, 1]

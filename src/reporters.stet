@@ -1,6 +1,6 @@
 // What's been heard from one switch, across its restarts.
 import ./datagrams { Datagram }
-import ./layouts { Flow }
+import ./layouts { Report }
 import ./minutes { Minute, end_of, start_of }
 import ./problems { Problems }
 import ./runs { Run }
@@ -21,15 +21,19 @@ pub type Reporter { runs: List<Run> = [] }
 pub fn Reporter.new() -> Reporter { Reporter {} }
 
 // Returns the records that can now be counted.
-pub fn Reporter.receive(edit self, take datagram: Datagram, edit problems: Problems) -> List<Flow> {
+pub fn Reporter.receive(
+  edit self,
+  take datagram: Datagram,
+  edit problems: Problems,
+) -> List<Report> {
   if edit @runs.first_where(run => run.id == datagram.run) is some(run) {
     return run.receive(datagram, edit problems)
   }
 
   var run = Run.new(datagram.run)
-  flows = run.receive(datagram, edit problems)
+  reports = run.receive(datagram, edit problems)
   @runs.push(run)
-  flows
+  reports
 }
 
 // Call `forget_before` with this minute first, so that older trouble isn't held against it.

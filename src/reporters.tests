@@ -6,7 +6,9 @@ fn Reporter.deliver(edit self, all: [List<u8>]) -> List<u8> {
   var problems = Problems.new(), sources = List<u8>()
   for bytes in all {
     datagram = datagrams.parse(bytes) else panic("the header is valid")
-    for flow in @receive(datagram, edit problems) { sources.push(flow.source.bytes()[2]) }
+    for report in @receive(datagram, edit problems) {
+      for flow in report.flows { sources.push(flow.source.bytes()[2]) }
+    }
   }
 
   sources

@@ -1,6 +1,6 @@
 // What's known of one run of a switch: its layouts, and the datagrams that are waiting for one.
 import ./datagrams { Datagram, RunId }
-import ./layouts { Flow, Layout, LayoutId }
+import ./layouts { Layout, LayoutId, Report }
 import ./minutes { Millis, Minute, Volume, end_of, start_of }
 import ./problems { Problems }
 import ./receipts { Receipts }
@@ -44,7 +44,7 @@ pub fn Run.new(id: RunId) -> Run {
 }
 
 // Returns the records that can now be counted: the datagram's own, or those that waited for it.
-pub fn Run.receive(edit self, take datagram: Datagram, edit problems: Problems) -> List<Flow> {
+pub fn Run.receive(edit self, take datagram: Datagram, edit problems: Problems) -> List<Report> {
   proved require datagram.run == @id
   claim @id == old @id
 
@@ -86,7 +86,7 @@ pub fn Run.receive(edit self, take datagram: Datagram, edit problems: Problems) 
   }
 
   @reported_until = max(@reported_until, datagram.reported_until)
-  flows: List<Flow>? = match datagram.kind {
+  reports: List<Report>? = match datagram.kind {
     :heartbeat => {
       @receipts.add(datagram)
       []
@@ -95,7 +95,7 @@ pub fn Run.receive(edit self, take datagram: Datagram, edit problems: Problems) 
     :records => @take_records(datagram, edit problems)
   }
 
-  if take flows is some(ready) { return ready }
+  if take reports is some(ready) { return ready }
   if @parked.size < max_parked {
     @parked[datagram.sequence] = datagram
   } else {
@@ -106,7 +106,7 @@ pub fn Run.receive(edit self, take datagram: Datagram, edit problems: Problems) 
 }
 
 // Returns the records that were waiting for this layout, or none if it can't be used.
-fn Run.take_layout(edit self, datagram: Datagram, edit problems: Problems) -> List<Flow>? {
+fn Run.take_layout(edit self, datagram: Datagram, edit problems: Problems) -> List<Report>? {
   proved require datagram.run == @id
 
   // A second meaning is always noticed.
@@ -133,38 +133,38 @@ fn Run.take_layout(edit self, datagram: Datagram, edit problems: Problems) -> Li
   @decode_parked(layout.id, edit problems)
 }
 
-fn Run.decode_parked(edit self, layout: LayoutId, edit problems: Problems) -> List<Flow> {
-  var flows = List<Flow>()
+fn Run.decode_parked(edit self, layout: LayoutId, edit problems: Problems) -> List<Report> {
+  var reports = List<Report>()
   for sequence in @parked.keys() {
     datagram = @parked.get(sequence) else panic("only keys that are done have been removed")
     if datagram.kind is not :records or layouts.id_in(datagram) != layout { continue }
     if take @take_records(datagram, edit problems) is some(decoded) {
-      flows.append(decoded)
+      reports.append(decoded)
       _ = @parked.swap_remove(sequence)
     }
   }
 
-  flows
+  reports
 }
 
 // Returns none if the records' layout isn't known, or they're damaged.
-fn Run.take_records(edit self, datagram: Datagram, edit problems: Problems) -> List<Flow>? {
+fn Run.take_records(edit self, datagram: Datagram, edit problems: Problems) -> List<Report>? {
   proved require datagram.run == @id
 
   // Records are only given out in exchange for a new receipt.
-  claim if result is some(flows) and not flows.is_empty() {
+  claim if result is some(reports) and not reports.is_empty() {
     not (old @receipts).includes(datagram.sequence) and @receipts.includes(datagram.sequence)
   }
 
   if @receipts.has(datagram.sequence) { return [] }
   layout = try @layouts.get(try layouts.id_in(datagram))
-  flows = layout.decode(datagram) else {
+  report = layout.decode(datagram) else {
     problems.note(:damaged, @id.switch)
     return none
   }
 
   @receipts.add(datagram)
-  flows
+  [report]
 }
 
 pub fn Run.has_undecoded(self) -> Bool { not @parked.is_empty() }

@@ -14,7 +14,8 @@ fn Bench.records(edit self, bytes: u64, sent: Int = 1000) -> List<u8> {
 // Returns the byte counts that can be counted once this has arrived.
 fn Bench.deliver(edit self, bytes: [u8]) -> List<Int> {
   datagram = datagrams.parse(bytes) else panic("the header is valid")
-  @run.receive(datagram, edit @problems).map(flow => Int(flow.volume.bytes))
+  reports = @run.receive(datagram, edit @problems)
+  reports.flat_map(report => report.flows.map(flow => Int(flow.volume.bytes)))
 }
 
 test "records wait for their layout" {
