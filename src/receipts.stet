@@ -1,15 +1,31 @@
 // Remembers which of a run's datagrams have been dealt with. That tells a repeat from a new one,
 // and says for which times nothing is missing.
 import ./datagrams { Datagram }
-import ./minutes { Minute, end_of, start_of }
+import ./minutes { Minute, Volume, end_of, start_of }
 
 // The datagrams from `first` to `last`, which have all been dealt with. Between them, they hold all
 // of the run's traffic from the time `from` up to `until`.
 data Stretch { first: u32, last: u32, from: Int, until: Int, latest_sent: Int } where first <= last
 
 // With no losses there's one stretch, however long the run.
-pub type Receipts { stretches: List<Stretch> = [] }
+pub type Receipts {
+  stretches: List<Stretch> = [],
+  // Every datagram that has ever had a receipt, even if its stretch has been forgotten.
+  pub readonly history: ProofOnly<List<Datagram>> = proof_only([]),
+}
   claim every j in 0..@stretches.size, i in 0..j { @stretches[i].last < @stretches[j].first }
+  claim every stretch in @stretches { stretch.is_backed_by(@history) }
+
+spec fn has_number(history: [Datagram], sequence: Int) -> Bool {
+  any datagram in history { datagram.sequence == sequence }
+}
+
+// True if these datagrams bear out all that the stretch says.
+spec fn Stretch.is_backed_by(self, history: [Datagram]) -> Bool {
+  (every sequence in Int(@first)..@last + 1 { has_number(history, sequence) })
+    and (@first == 0 or any each in history { each.sequence >= @first and each.sent < @from })
+    and (any each in history { each.sequence <= @last and each.reported_until >= @until })
+}
 
 pub fn Receipts.new() -> Receipts { Receipts {} }
 
@@ -34,7 +50,11 @@ pub fn Receipts.add(edit self, datagram: Datagram) {
     @includes(sequence) == (sequence == datagram.sequence or (old self).includes(sequence))
   }
 
+  claim @history
+    == if (old self).includes(datagram.sequence) { old @history } else { old @history + [datagram] }
+
   if @has(datagram.sequence) { return }
+  @history = proof_only(@history + [datagram])
   var at = @position_of(datagram.sequence), stretch = stretch_of(datagram)
   if at < @stretches.size and @stretches[at].first - 1 == stretch.last {
     stretch = joined(stretch, @stretches.remove(at))
@@ -71,9 +91,62 @@ fn joined(lower: Stretch, upper: Stretch) -> Stretch {
   }
 }
 
+// True if FORMAT.md lets a run that sent `others` also send this datagram, with this volume in it.
+pub spec fn could_carry(datagram: Datagram, volume: Volume, others: [Datagram]) -> Bool {
+  volume.end <= datagram.sent and every other in others {
+    if other.sequence < datagram.sequence {
+      other.reported_until <= volume.start
+    } else if other.sequence > datagram.sequence {
+      other.sent >= datagram.sent
+    } else {
+      other == datagram
+    }
+  }
+}
+
 // Returns true if every datagram that could hold traffic from this minute has been dealt with.
 pub fn Receipts.covers(self, minute: Minute) -> Bool {
+  // Whatever else the run may have sent, none of it has a byte of this minute.
+  claim if result {
+    every datagram: Datagram, volume: Volume {
+      if could_carry(datagram, volume, @history) and volume.share_of(minute) != 0 {
+        @history.has(datagram)
+      }
+    }
+  }
+
+  prove every stretch in @stretches, datagram: Datagram, volume: Volume {
+    if stretch.from <= start_of(minute)
+        and end_of(minute) <= stretch.until
+        and could_carry(datagram, volume, @history)
+        and volume.share_of(minute) != 0 {
+      @history.has(datagram)
+    }
+  } by {
+    is_within(stretch, @history, datagram, volume, minute)
+  }
+
   @stretches.any(stretch => stretch.from <= start_of(minute) and end_of(minute) <= stretch.until)
+}
+
+// A datagram before the stretch was sent too early for the minute, and one after it is too late.
+proof fn is_within(
+  stretch: Stretch,
+  history: [Datagram],
+  datagram: Datagram,
+  volume: Volume,
+  minute: Minute,
+) {
+  require stretch.is_backed_by(history)
+    and stretch.from <= start_of(minute)
+    and end_of(minute) <= stretch.until
+  require could_carry(datagram, volume, history) and volume.share_of(minute) != 0
+  claim history.has(datagram)
+
+  prove volume.start < end_of(minute) and volume.end >= start_of(minute)
+  prove stretch.first <= datagram.sequence
+  prove datagram.sequence <= stretch.last
+  prove has_number(history, datagram.sequence)
 }
 
 // Forgets the stretches that can't matter to this minute or a later one. The last of the old ones
