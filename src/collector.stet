@@ -27,6 +27,8 @@ pub type Collector {
   late_bytes: i128 = 0,
   stray_records: Int = 0,
 }
+  // Nothing is forgotten of a minute that's still open.
+  claim every reporter in @reporters { reporter.horizon <= start_of(@tallies.first_open) }
 
 pub fn Collector.new(map: Wiring, witnesses: Witnesses, wait: Duration, now: Millis) -> Collector {
   Collector {

@@ -1,9 +1,10 @@
 // What's been heard from one switch, across its restarts.
-import ./datagrams { Datagram }
+import ./datagrams { Datagram, RunId }
 import ./layouts { Report }
-import ./minutes { Minute, end_of, start_of }
+import ./minutes { Minute, Volume, end_of, start_of }
 import ./problems { Problems }
-import ./runs { Run }
+import ./receipts { could_carry }
+import ./runs { Run, is_reported }
 
 // Whether a switch's count for a minute is whole, or else why it may be short.
 pub type Coverage =
@@ -16,7 +17,22 @@ pub type Coverage =
   | lost          // A datagram that may have held some of the minute never arrived.
 
 // An earlier run is kept for a while, since its last datagrams may be overtaken by the next run's.
-pub type Reporter { runs: List<Run> = [] }
+pub type Reporter {
+  runs: List<Run> = [],
+  // These never forget anything, so the claims about them hold however much the runs do.
+  pub readonly heard: ProofOnly<List<Datagram>> = proof_only([]),
+  pub readonly given_out: ProofOnly<List<Report>> = proof_only([]),
+  // What was sent before this time may have been forgotten.
+  pub readonly horizon: ProofOnly<Int> = proof_only(0),
+}
+  claim every run in @runs { run.is_drawn_from(@heard) }
+  claim every run in @runs, datagram in run.receipts.history {
+    datagram.sent < @horizon or is_reported(datagram, @given_out)
+  }
+  claim every datagram in @heard {
+    datagram.sent < @horizon
+      or any run in @runs { run.id == datagram.run and run.latest_sent >= datagram.sent }
+  }
 
 pub fn Reporter.new() -> Reporter { Reporter {} }
 
@@ -26,18 +42,44 @@ pub fn Reporter.receive(
   take datagram: Datagram,
   edit problems: Problems,
 ) -> List<Report> {
-  if edit @runs.first_where(run => run.id == datagram.run) is some(run) {
-    return run.receive(datagram, edit problems)
-  }
+  claim @heard == old @heard + [old datagram] and @given_out == old @given_out + result
+  claim @horizon == old @horizon
 
-  var run = Run.new(datagram.run)
-  reports = run.receive(datagram, edit problems)
-  @runs.push(run)
+  at = @runs.find_where(run => run.id == datagram.run) else @runs.size
+  if at == @runs.size { @runs.push(Run.new(datagram.run)) }
+
+  @heard = proof_only(@heard + [datagram])
+  reports = @runs[at].receive(datagram, edit problems)
+  @given_out = proof_only(@given_out + reports)
   reports
+}
+
+// True if this run is the only one that's known to have been going in the minute, it was going from
+// the start, and every record of the minute that it can have sent has been given out.
+pub spec fn Reporter.has_all_of(self, minute: Minute, run: RunId) -> Bool {
+  run.started <= start_of(minute)
+    and (every other in @heard {
+      other.run == run or other.sent < start_of(minute) or other.run.started >= end_of(minute)
+    })
+    and (every datagram: Datagram, volume: Volume {
+      if could_carry(datagram, volume, @heard.filter(each => each.run == run))
+          and volume.share_of(minute) != 0 {
+        is_reported(datagram, @given_out)
+      }
+    })
+}
+
+pub spec fn Reporter.is_whole(self, minute: Minute) -> Bool {
+  (any run in @runs { @has_all_of(minute, run.id) })
+    and every run in @runs { not run.is_doubted(minute) }
 }
 
 // Call `forget_before` with this minute first, so that older trouble isn't held against it.
 pub fn Reporter.coverage(self, minute: Minute) -> Coverage {
+  proved require @horizon <= start_of(minute)
+  claim if result is :complete { @is_whole(minute) }
+  claim (result is :inconsistent) == any run in @runs { run.is_doubted(minute) }
+
   (start, end) = (start_of(minute), end_of(minute))
   if @runs.any(run => run.is_doubted(minute)) { return :inconsistent }
   if not @runs.any(run => run.latest_sent >= end) { return :silent }
@@ -47,15 +89,54 @@ pub fn Reporter.coverage(self, minute: Minute) -> Coverage {
   run = @runs.first_where(each => each.id.started <= start and each.reported_until >= end)
     else return :restarted
 
-  if run.receipts.covers(minute) { return :complete }
+  if run.receipts.covers(minute) {
+    proof is_only_run(self, run, minute)
+    proof nothing_is_missing(self, run, minute)
+    prove @has_all_of(minute, run.id)
+    return :complete
+  }
+
   if run.has_undecoded() { :undecoded } else { :lost }
 }
 
 // Forgets what can't matter to this minute or a later one. The run that was heard last is always
 // kept, so that a switch that comes back after a silence needn't send its layouts first.
 pub fn Reporter.forget_before(edit self, minute: Minute, edit problems: Problems) {
+  claim @heard == old @heard and @given_out == old @given_out
+  claim @horizon == max(old @horizon, start_of(minute))
+
+  @horizon = proof_only(max(@horizon, start_of(minute)))
   for edit run in @runs { run.forget_before(minute, edit problems) }
 
   last_heard = @runs.map(run => run.latest_sent).max() else return
   @runs.retain(run => run.latest_sent >= min(start_of(minute), last_heard))
+}
+
+proof fn is_only_run(reporter: Reporter, run: Run, minute: Minute) {
+  require reporter.horizon <= start_of(minute) and reporter.runs.has(run)
+  require run.id.started < end_of(minute) and run.latest_sent >= start_of(minute)
+  require reporter.runs.count(
+    each => each.id.started < end_of(minute) and each.latest_sent >= start_of(minute)
+  ) <= 1
+  claim every other in reporter.heard {
+    other.run == run.id or other.sent < start_of(minute) or other.run.started >= end_of(minute)
+  }
+}
+
+proof fn nothing_is_missing(reporter: Reporter, run: Run, minute: Minute) {
+  require reporter.horizon <= start_of(minute)
+    and reporter.runs.has(run)
+    and run.receipts.covers(minute)
+
+  spec heard = reporter.heard.filter(each => each.run == run.id)
+  claim every datagram: Datagram, volume: Volume {
+    if could_carry(datagram, volume, heard) and volume.share_of(minute) != 0 {
+      is_reported(datagram, reporter.given_out)
+    }
+  } by {
+    prove every each in run.receipts.history { heard.has(each) }
+    prove could_carry(datagram, volume, run.receipts.history)
+    prove run.receipts.history.has(datagram)
+    prove datagram.sent >= start_of(minute)
+  }
 }

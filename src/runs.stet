@@ -29,9 +29,21 @@ pub type Run {
 }
   claim every id, layout in @layouts { layout.run == @id and layout.id == id }
   claim every _, datagram in @parked { datagram.run == @id }
+  claim every datagram in @receipts.history { datagram.run == @id }
   claim every id in @disputed { not @layouts.has(id) }
-  claim (@doubted_until else 0) <= @latest_sent
+  claim @reported_until <= @latest_sent and (@doubted_until else 0) <= @latest_sent
   claim if @is_out_of_step { @doubted_until == @latest_sent }
+
+// True if the run knows of no datagrams but these.
+pub spec fn Run.is_drawn_from(self, heard: [Datagram]) -> Bool {
+  (every datagram in @receipts.history { heard.has(datagram) })
+    and (every _, datagram in @parked { heard.has(datagram) })
+}
+
+// True if the datagram has no records, or they're among these reports.
+pub spec fn is_reported(datagram: Datagram, reports: [Report]) -> Bool {
+  datagram.kind is not :records or any report in reports { report.is_of(datagram) }
+}
 
 pub fn Run.new(id: RunId) -> Run {
   Run {
@@ -53,6 +65,14 @@ pub fn Run.receive(edit self, take datagram: Datagram, edit problems: Problems) 
   claim every sequence: Int {
     if (old @receipts).includes(sequence) { @receipts.includes(sequence) }
   }
+
+  // Only a datagram that has arrived gets a receipt, and only as its records are given out.
+  claim every each in @receipts.history {
+    (old @receipts.history).has(each)
+      or ((each == old datagram or (old @parked).values().has(each)) and is_reported(each, result))
+  }
+
+  claim every _, each in @parked { each == old datagram or (old @parked).values().has(each) }
 
   // After a datagram that's out of step, nothing more is ever decoded.
   claim @is_out_of_step == (old @is_out_of_step or not (old @timeline).is_in_step(old datagram))
@@ -136,6 +156,13 @@ fn Run.take_layout(edit self, datagram: Datagram, edit problems: Problems) -> Li
 fn Run.decode_parked(edit self, layout: LayoutId, edit problems: Problems) -> List<Report> {
   var reports = List<Report>()
   for sequence in @parked.keys() {
+    invariant every each in @receipts.history {
+      (old @receipts.history).has(each)
+        or ((old @parked).values().has(each) and is_reported(each, reports))
+    }
+
+    invariant every key, each in @parked { (old @parked).get(key) == each }
+
     datagram = @parked.get(sequence) else panic("only keys that are done have been removed")
     if datagram.kind is not :records or layouts.id_in(datagram) != layout { continue }
     if take @take_records(datagram, edit problems) is some(decoded) {
@@ -185,6 +212,11 @@ pub fn Run.is_doubted(self, minute: Minute) -> Bool {
 // later ones, so they get their receipts, and leave no gap there.
 pub fn Run.forget_before(edit self, minute: Minute, edit problems: Problems) {
   claim @id == old @id and @latest_sent == old @latest_sent
+
+  claim every each in @receipts.history {
+    (old @receipts.history).has(each)
+      or ((old @parked).values().has(each) and each.sent < start_of(minute))
+  }
 
   // Neither a layout nor a doubt is forgotten.
   claim @layouts == old @layouts and @disputed == old @disputed
