@@ -33,6 +33,13 @@ pub spec fn Receipts.includes(self, sequence: Int) -> Bool {
   any stretch in @stretches { stretch.first <= sequence <= stretch.last }
 }
 
+// True if this number has a receipt that will be kept for as long as the time `sent` matters.
+pub spec fn Receipts.keeps(self, sequence: Int, sent: Int) -> Bool {
+  any stretch in @stretches {
+    stretch.first <= sequence <= stretch.last and sent <= stretch.latest_sent
+  }
+}
+
 // Returns the position of the stretch that has this number, or of the first one after it.
 fn Receipts.position_of(self, sequence: u32) -> Size {
   @stretches.partition_point(stretch => stretch.last < sequence)
@@ -48,6 +55,11 @@ pub fn Receipts.add(edit self, datagram: Datagram) {
   // That datagram is remembered, and no other is remembered or forgotten because of it.
   claim every sequence: Int {
     @includes(sequence) == (sequence == datagram.sequence or (old self).includes(sequence))
+  }
+
+  claim (old self).includes(datagram.sequence) or @keeps(datagram.sequence, datagram.sent)
+  claim every sequence: Int, sent: Int {
+    if (old self).keeps(sequence, sent) { @keeps(sequence, sent) }
   }
 
   claim @history
@@ -152,6 +164,10 @@ proof fn is_within(
 // Forgets the stretches that can't matter to this minute or a later one. The last of the old ones
 // may still matter, since a delayed datagram could join it to the next.
 pub fn Receipts.forget_before(edit self, minute: Minute) {
+  claim every sequence: Int, sent: Int {
+    if (old self).keeps(sequence, sent) and sent >= start_of(minute) { @keeps(sequence, sent) }
+  }
+
   var count = 0
   while count + 1 < @stretches.size
       and @stretches[count].latest_sent < start_of(minute)

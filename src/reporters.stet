@@ -25,6 +25,14 @@ pub type Reporter {
   // What was sent before this time may have been forgotten.
   pub readonly horizon: ProofOnly<Int> = proof_only(0),
 }
+  // A report is only given out again once it's too old to add to a minute.
+  claim every j in 0..@given_out.size, i in 0..j {
+    @given_out[i].sent < @horizon or not are_from_one_datagram(@given_out[i], @given_out[j])
+  }
+  claim every report in @given_out {
+    report.sent < @horizon or any run in @runs { run.remembers(report) }
+  }
+  claim every j in 0..@runs.size, i in 0..j { @runs[i].id != @runs[j].id }
   claim every run in @runs { run.is_drawn_from(@heard) }
   claim every run in @runs, datagram in run.receipts.history {
     datagram.sent < @horizon or is_reported(datagram, @given_out)
@@ -33,6 +41,10 @@ pub type Reporter {
     datagram.sent < @horizon
       or any run in @runs { run.id == datagram.run and run.latest_sent >= datagram.sent }
   }
+
+pub spec fn are_from_one_datagram(one: Report, other: Report) -> Bool {
+  one.run == other.run and one.sequence == other.sequence
+}
 
 pub fn Reporter.new() -> Reporter { Reporter {} }
 

@@ -28,7 +28,7 @@ pub type Run {
   parked: Map<u32, Datagram> = Map(),
 }
   claim every id, layout in @layouts { layout.run == @id and layout.id == id }
-  claim every _, datagram in @parked { datagram.run == @id }
+  claim every _, datagram in @parked { datagram.run == @id and datagram.sent <= @latest_sent }
   claim every datagram in @receipts.history { datagram.run == @id }
   claim every id in @disputed { not @layouts.has(id) }
   claim @reported_until <= @latest_sent and (@doubted_until else 0) <= @latest_sent
@@ -43,6 +43,20 @@ pub spec fn Run.is_drawn_from(self, heard: [Datagram]) -> Bool {
 // True if the datagram has no records, or they're among these reports.
 pub spec fn is_reported(datagram: Datagram, reports: [Report]) -> Bool {
   datagram.kind is not :records or any report in reports { report.is_of(datagram) }
+}
+
+// True if the run will know this report for a repeat, for as long as it could add to a minute.
+pub spec fn Run.remembers(self, report: Report) -> Bool {
+  report.run == @id
+    and report.sent <= @latest_sent
+    and @receipts.keeps(report.sequence, report.sent)
+}
+
+// True if these reports have different numbers, which all got their receipts since `before`.
+spec fn Run.are_new(self, reports: [Report], before: Run) -> Bool {
+  (every report in reports {
+    @remembers(report) and not before.receipts.includes(report.sequence)
+  }) and every j in 0..reports.size, i in 0..j { reports[i].sequence != reports[j].sequence }
 }
 
 pub fn Run.new(id: RunId) -> Run {
@@ -64,6 +78,12 @@ pub fn Run.receive(edit self, take datagram: Datagram, edit problems: Problems) 
   claim if (old @receipts).includes(old datagram.sequence) { result.is_empty() }
   claim every sequence: Int {
     if (old @receipts).includes(sequence) { @receipts.includes(sequence) }
+  }
+
+  // That goes for the ones that were parked, too.
+  claim @are_new(result, old self)
+  claim every report: Report {
+    if (old self).remembers(report) { @remembers(report) }
   }
 
   // Only a datagram that has arrived gets a receipt, and only as its records are given out.
@@ -161,6 +181,11 @@ fn Run.decode_parked(edit self, layout: LayoutId, edit problems: Problems) -> Li
         or ((old @parked).values().has(each) and is_reported(each, reports))
     }
 
+    invariant @are_new(reports, old self)
+    invariant every number: Int {
+      if (old @receipts).includes(number) { @receipts.includes(number) }
+    }
+
     invariant every key, each in @parked { (old @parked).get(key) == each }
 
     datagram = @parked.get(sequence) else panic("only keys that are done have been removed")
@@ -216,6 +241,10 @@ pub fn Run.forget_before(edit self, minute: Minute, edit problems: Problems) {
   claim every each in @receipts.history {
     (old @receipts.history).has(each)
       or ((old @parked).values().has(each) and each.sent < start_of(minute))
+  }
+
+  claim every report: Report {
+    if (old self).remembers(report) and report.sent >= start_of(minute) { @remembers(report) }
   }
 
   // Neither a layout nor a doubt is forgotten.
