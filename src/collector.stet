@@ -22,13 +22,51 @@ pub type Collector {
   wait: Duration,             // How long a minute stays open after it has ended.
   reporters: List<Reporter>,  // One for each switch.
   tallies: Tallies,
-  // These three are since the last call of `take_log_lines`.
+  // These two are since the last call of `take_log_lines`.
   problems: Problems,
-  late_bytes: i128 = 0,
-  stray_records: Int = 0,
+  left_out: LeftOut = LeftOut {},
 }
+  // A datagram and its records are only put down to the switch that sent them.
+  claim every index, reporter in @reporters {
+    (every datagram in reporter.heard { @map.switch_with(datagram.run.switch) == Switch(index) })
+      and every report in reporter.given_out {
+        @map.switch_with(report.run.switch) == Switch(index)
+      }
+  }
+  // An open minute holds just what's due to it.
+  claim every minute: Minute, view: View {
+    if minute >= @tallies.first_open { @tallies.bytes_in(minute, view) == @due_to(minute, view) }
+  }
   // Nothing is forgotten of a minute that's still open.
   claim every reporter in @reporters { reporter.horizon <= start_of(@tallies.first_open) }
+
+data LeftOut { late_bytes: i128 = 0, stray_records: Int = 0 }
+
+// The bytes in these records that went along the path in that minute.
+spec fn bytes_along(path: RackPath, minute: Int, flows: [Flow], map: Wiring) -> Int {
+  flows.sum(flow => {
+    is_on_path = map.rack_at(flow.source) == path.from and map.rack_at(flow.destination) == path.to
+    if is_on_path { flow.volume.share_of(minute) } else { 0 }
+  })
+}
+
+// All that a witness has reported of one path in one minute.
+spec fn Collector.due_to(self, minute: Int, view: View) -> Int {
+  reporter = @reporters.get(Int(view.switch)) else return 0
+  if not @witnesses.includes(view.path, view.switch) { return 0 }
+  reporter.given_out.sum(report => bytes_along(view.path, minute, report.flows, @map))
+}
+
+// True if each count is what's due, and no switch is called complete unless its minute is whole.
+spec fn Collector.bears_out(self, closed: ClosedMinute) -> Bool {
+  closed.coverage.size == @reporters.size
+    and (every view: View { closed.tally.bytes_in(view) == @due_to(closed.minute, view) })
+    and every index, reporter in @reporters {
+      reporter.horizon <= start_of(closed.minute)
+        and (closed.coverage[index] is not :complete or reporter.is_whole(closed.minute))
+        and (closed.coverage[index] is :inconsistent) == reporter.is_doubted(closed.minute)
+    }
+}
 
 pub fn Collector.new(map: Wiring, witnesses: Witnesses, wait: Duration, now: Millis) -> Collector {
   Collector {
@@ -45,31 +83,82 @@ fn first_not_due(wait: Duration, now: Millis) -> Minute { minute_of(max(now - wa
 
 // Close the minutes that are due at `now` before calling this.
 pub fn Collector.receive(edit self, bytes: [u8], now: Millis) {
+  // A known switch's datagram is always taken in, unless it's from the future.
+  claim if datagrams.parse(bytes) returns some(datagram) {
+    if @map.switch_with(datagram.run.switch) is some(switch) and datagram.sent <= now + 10_000 {
+      @reporters[Int(switch)].heard == (old @reporters)[Int(switch)].heard + [datagram]
+    }
+  }
+
   datagram = datagrams.parse(bytes) else return @problems.note(:unrecognized, none)
   id = datagram.run.switch
   switch = @map.switch_with(id) else return @problems.note(:unknown_switch, id)
   if datagram.sent > now + max_clock_lead_ms { return @problems.note(:from_the_future, id) }
 
   reports = @reporters[Int(switch)].receive(datagram, edit @problems)
-  for report in reports {
-    for flow in report.flows { @count(switch, flow) }
+  for index, report in reports {
+    invariant @tallies.first_open == old @tallies.first_open
+    invariant every minute: Minute, view: View {
+      if minute >= @tallies.first_open {
+        is_counted = view.switch == switch and @witnesses.includes(view.path, switch)
+        gain = if is_counted {
+          reports[..index].sum(each => bytes_along(view.path, minute, each.flows, @map))
+        } else {
+          0
+        }
+
+        @tallies.bytes_in(minute, view) == (old @tallies).bytes_in(minute, view) + gain
+      }
+    }
+
+    count(report.flows, switch, @map, @witnesses, edit @tallies, edit @left_out)
   }
 }
 
-fn Collector.count(edit self, switch: Switch, flow: Flow) {
-  (some(from), some(to)) = (@map.rack_at(flow.source), @map.rack_at(flow.destination)) else {
-    @stray_records += 1
-    return
+fn count(
+  flows: [Flow],
+  switch: Switch,
+  map: Wiring,
+  all: Witnesses,
+  edit tallies: Tallies,
+  edit left_out: LeftOut,
+) {
+  // A record adds to its own switch's view of its own path, and to no other.
+  claim tallies.first_open == old tallies.first_open
+  claim every minute: Minute, view: View {
+    if minute >= tallies.first_open {
+      is_counted = view.switch == switch and all.includes(view.path, switch)
+      gain = if is_counted { bytes_along(view.path, minute, flows, map) } else { 0 }
+      tallies.bytes_in(minute, view) == (old tallies).bytes_in(minute, view) + gain
+    }
   }
 
-  path = RackPath { from, to }
-  if @witnesses.of(path).has(switch) {
-    @late_bytes += @tallies.add(View { path, switch }, flow.volume)
+  for index, flow in flows {
+    invariant tallies.first_open == old tallies.first_open
+    invariant every minute: Minute, view: View {
+      if minute >= tallies.first_open {
+        is_counted = view.switch == switch and all.includes(view.path, switch)
+        gain = if is_counted { bytes_along(view.path, minute, flows[..index], map) } else { 0 }
+        tallies.bytes_in(minute, view) == (old tallies).bytes_in(minute, view) + gain
+      }
+    }
+
+    (some(from), some(to)) = (map.rack_at(flow.source), map.rack_at(flow.destination)) else {
+      left_out.stray_records += 1
+      continue
+    }
+
+    path = RackPath { from, to }
+    if all.of(path).has(switch) {
+      left_out.late_bytes += tallies.add(View { path, switch }, flow.volume)
+    }
   }
 }
 
 // Closes the oldest open minute, if its wait is over.
 pub fn Collector.close_if_due(edit self, now: Millis) -> ClosedMinute? {
+  claim if result is some(closed) { @bears_out(closed) }
+
   not_due = first_not_due(@wait, now)
   if not_due - @tallies.first_open > max_catch_up_minutes and @tallies.is_empty() {
     @tallies = Tallies.new(not_due)
@@ -80,11 +169,16 @@ pub fn Collector.close_if_due(edit self, now: Millis) -> ClosedMinute? {
 
 // Closes the oldest open minute without waiting, if it has begun. This is for shutting down.
 pub fn Collector.close_if_begun(edit self, now: Millis) -> ClosedMinute? {
+  claim if result is some(closed) { @bears_out(closed) }
+
   if take @close_if_due(now) is some(closed) { return closed }
   if start_of(@tallies.first_open) <= now { @close() } else { none }
 }
 
 fn Collector.close(edit self) -> ClosedMinute {
+  claim @bears_out(result)
+  claim result.minute == old @tallies.first_open and @tallies.first_open == result.minute + 1
+
   minute = @tallies.first_open
   for edit reporter in @reporters { reporter.forget_before(minute, edit @problems) }
 
@@ -95,15 +189,14 @@ fn Collector.close(edit self) -> ClosedMinute {
 // Describes what has been left out of the tables since the last call.
 pub fn Collector.take_log_lines(edit self) -> List<Text> {
   var lines = replace(edit @problems, Problems.new()).lines()
-  if @late_bytes > 0 {
-    lines.push("{@late_bytes} bytes reported after their minutes were closed")
+  LeftOut { late_bytes, stray_records } = replace(edit @left_out, LeftOut {})
+  if late_bytes > 0 {
+    lines.push("{late_bytes} bytes reported after their minutes were closed")
   }
 
-  if @stray_records > 0 {
-    lines.push("{@stray_records.with_noun("record", "records")} with an address that's in no rack")
+  if stray_records > 0 {
+    lines.push("{stray_records.with_noun("record", "records")} with an address that's in no rack")
   }
 
-  @late_bytes = 0
-  @stray_records = 0
   lines
 }

@@ -56,6 +56,11 @@ pub fn Reporter.receive(
 ) -> List<Report> {
   claim @heard == old @heard + [old datagram] and @given_out == old @given_out + result
   claim @horizon == old @horizon
+  claim every minute: Minute {
+    if (old self).is_doubted(minute) { @is_doubted(minute) }
+  }
+
+  claim every report in result { report.run == old datagram.run }
 
   at = @runs.find_where(run => run.id == datagram.run) else @runs.size
   if at == @runs.size { @runs.push(Run.new(datagram.run)) }
@@ -81,16 +86,19 @@ pub spec fn Reporter.has_all_of(self, minute: Minute, run: RunId) -> Bool {
     })
 }
 
+pub spec fn Reporter.is_doubted(self, minute: Minute) -> Bool {
+  any run in @runs { run.is_doubted(minute) }
+}
+
 pub spec fn Reporter.is_whole(self, minute: Minute) -> Bool {
-  (any run in @runs { @has_all_of(minute, run.id) })
-    and every run in @runs { not run.is_doubted(minute) }
+  (any run in @runs { @has_all_of(minute, run.id) }) and not @is_doubted(minute)
 }
 
 // Call `forget_before` with this minute first, so that older trouble isn't held against it.
 pub fn Reporter.coverage(self, minute: Minute) -> Coverage {
   proved require @horizon <= start_of(minute)
   claim if result is :complete { @is_whole(minute) }
-  claim (result is :inconsistent) == any run in @runs { run.is_doubted(minute) }
+  claim (result is :inconsistent) == @is_doubted(minute)
 
   (start, end) = (start_of(minute), end_of(minute))
   if @runs.any(run => run.is_doubted(minute)) { return :inconsistent }
@@ -116,6 +124,9 @@ pub fn Reporter.coverage(self, minute: Minute) -> Coverage {
 pub fn Reporter.forget_before(edit self, minute: Minute, edit problems: Problems) {
   claim @heard == old @heard and @given_out == old @given_out
   claim @horizon == max(old @horizon, start_of(minute))
+  claim every later: Minute {
+    if later >= minute { @is_doubted(later) == (old self).is_doubted(later) }
+  }
 
   @horizon = proof_only(max(@horizon, start_of(minute)))
   for edit run in @runs { run.forget_before(minute, edit problems) }
@@ -151,4 +162,11 @@ proof fn nothing_is_missing(reporter: Reporter, run: Run, minute: Minute) {
     prove run.receipts.history.has(datagram)
     prove datagram.sent >= start_of(minute)
   }
+}
+
+// No minute that's still remembered has bytes from two copies of one datagram.
+pub proof fn counts_once(reporter: Reporter, first: Size, second: Size, minute: Minute) {
+  require reporter.horizon <= start_of(minute) and first < second < reporter.given_out.size
+  require are_from_one_datagram(reporter.given_out[first], reporter.given_out[second])
+  claim every flow in reporter.given_out[first].flows { flow.volume.share_of(minute) == 0 }
 }

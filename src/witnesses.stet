@@ -30,6 +30,10 @@ pub fn Witnesses.of(self, path: RackPath) -> [Switch] {
   @by_path[Int(path.from) * @rack_count + Int(path.to)]
 }
 
+pub spec fn Witnesses.includes(self, path: RackPath, switch: Switch) -> Bool {
+  @by_path.get(Int(path.from) * @rack_count + Int(path.to)) is some(all) and all.has(switch)
+}
+
 pub fn Witnesses.count_paths_with_none(self) -> Int { @by_path.count(each => each.is_empty()) }
 
 // Searches breadth first. Racks don't forward traffic, so no route goes through one.
