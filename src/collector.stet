@@ -53,7 +53,7 @@ spec fn bytes_along(path: RackPath, minute: Int, flows: [Flow], map: Wiring) -> 
 // All that a witness has reported of one path in one minute.
 spec fn Collector.due_to(self, minute: Int, view: View) -> Int {
   reporter = @reporters.get(Int(view.switch)) else return 0
-  if not @witnesses.includes(view.path, view.switch) { return 0 }
+  if not @witnesses.listed_for(view.path).has(view.switch) { return 0 }
   reporter.given_out.sum(report => bytes_along(view.path, minute, report.flows, @map))
 }
 
@@ -100,7 +100,7 @@ pub fn Collector.receive(edit self, bytes: [u8], now: Millis) {
     invariant @tallies.first_open == old @tallies.first_open
     invariant every minute: Minute, view: View {
       if minute >= @tallies.first_open {
-        is_counted = view.switch == switch and @witnesses.includes(view.path, switch)
+        is_counted = view.switch == switch and @witnesses.listed_for(view.path).has(switch)
         gain = if is_counted {
           reports[..index].sum(each => bytes_along(view.path, minute, each.flows, @map))
         } else {
@@ -127,7 +127,7 @@ fn count(
   claim tallies.first_open == old tallies.first_open
   claim every minute: Minute, view: View {
     if minute >= tallies.first_open {
-      is_counted = view.switch == switch and all.includes(view.path, switch)
+      is_counted = view.switch == switch and all.listed_for(view.path).has(switch)
       gain = if is_counted { bytes_along(view.path, minute, flows, map) } else { 0 }
       tallies.bytes_in(minute, view) == (old tallies).bytes_in(minute, view) + gain
     }
@@ -137,7 +137,7 @@ fn count(
     invariant tallies.first_open == old tallies.first_open
     invariant every minute: Minute, view: View {
       if minute >= tallies.first_open {
-        is_counted = view.switch == switch and all.includes(view.path, switch)
+        is_counted = view.switch == switch and all.listed_for(view.path).has(switch)
         gain = if is_counted { bytes_along(view.path, minute, flows[..index], map) } else { 0 }
         tallies.bytes_in(minute, view) == (old tallies).bytes_in(minute, view) + gain
       }

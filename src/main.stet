@@ -3,6 +3,7 @@ import cli
 import io
 import net
 import sockets
+import ./publisher
 import ./wiring
 import ./witnesses
 import ./worker
@@ -33,6 +34,7 @@ const time_to_stop = 2m
 
 // A published table is never changed or removed, since `save_new` is the only way to write a file.
 claim never uses files except [io.save_new, io.sync_parent, io.make_folders, io.lock, io.read_text]
+claim never uses io.save_new except [publisher.publish]
 
 fn serve(options: Options) -> u8 {
   map = wiring.parse(io.read_text(options.wiring.path())) catch wiring.BadLine(e) {

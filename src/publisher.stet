@@ -20,6 +20,9 @@ fn file_name(minute: Minute) -> Text {
 // Keeps trying until the table is saved. Once the task is canceled it tries just once more, and
 // returns false if that fails.
 pub fn publish(folder: Path, closed: ClosedMinute, map: Wiring, witnesses: Witnesses) -> Bool {
+  // What's saved is this minute's table, whole.
+  claim before io.save_new(_, contents, _) { contents == closed.expected_csv(map, witnesses) }
+
   // A large table takes a while to write out, and datagrams keep arriving meanwhile.
   csv = tasks.uncanceled(
     forever,

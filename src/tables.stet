@@ -71,26 +71,118 @@ fn ClosedMinute.figure_for(self, path: RackPath, candidates: [Switch]) -> Figure
 
 // Returns the table as CSV, with a row for every path.
 pub fn ClosedMinute.to_csv(self, map: Wiring, all: Witnesses) -> Text {
-  var csv = "from,to,bytes,status,witness,gaps\n"
-  for from, from_name in map.rack_names {
-    for to, to_name in map.rack_names {
-      path = RackPath { from: Rack(from), to: Rack(to) }
-      candidates = all.of(path)
-      cells = match @figure_for(path, candidates) {
-        some(figure) => "{figure.bytes},{figure.status.name},{map.name_of(figure.witness)}"
-        none => ",missing,"
-      }
+  claim result.bytes == @expected_csv(map, all)
 
-      csv.add("{from_name},{to_name},{cells},{@gaps(map, candidates)}\n")
+  var csv = "from,to,bytes,status,witness,gaps\n"
+  for from in 0..map.rack_names.size {
+    invariant csv.bytes
+      == "from,to,bytes,status,witness,gaps\n".bytes
+        + range_list(0, from).flat_map(each => @expected_rows(map, all, each, map.rack_names.size))
+
+    spec before = csv.bytes
+    for to in 0..map.rack_names.size {
+      invariant csv.bytes == before + @expected_rows(map, all, from, to)
+
+      path = RackPath { from: Rack(from), to: Rack(to) }
+      csv.add(@row(map, path, all.of(path)))
     }
   }
 
   csv
 }
 
+fn ClosedMinute.row(self, map: Wiring, path: RackPath, candidates: [Switch]) -> Text {
+  claim result.bytes == @expected_row(map, path, candidates)
+
+  (from, to) = (map.rack_names[Int(path.from)], map.rack_names[Int(path.to)])
+  gaps = @gaps(map, candidates)
+  figure = @figure_for(path, candidates) else return "{from},{to},,missing,,{gaps}\n"
+  "{from},{to},{figure.bytes},{figure.status.name},{map.name_of(figure.witness)},{gaps}\n"
+}
+
 // Says what was wrong with each witness that comes before the first whole one.
 fn ClosedMinute.gaps(self, map: Wiring, candidates: [Switch]) -> Text {
+  claim result.bytes == @expected_gaps(map, candidates)
+
   if candidates.is_empty() { return "no_witness" }
   count = candidates.find_where(switch => @is_whole(switch)) else candidates.size
   candidates[..count].map(switch => "{map.name_of(switch)}:{@coverage[Int(switch)].name}").join(" ")
+}
+
+// The rest of this file is the table as README.md describes it, for the claims above. It mustn't
+// share a helper with them, or one slip would change both.
+
+pub spec fn ClosedMinute.expected_csv(self, map: Wiring, all: Witnesses) -> [u8] {
+  racks = map.rack_names.size
+  "from,to,bytes,status,witness,gaps\n".bytes
+    + range_list(0, racks).flat_map(from => @expected_rows(map, all, from, racks))
+}
+
+// The first `count` of one sending rack's rows.
+spec fn ClosedMinute.expected_rows(
+  self,
+  map: Wiring,
+  all: Witnesses,
+  from: Size,
+  count: Size,
+) -> [u8] {
+  range_list(0, count).flat_map(to => {
+    path = RackPath { from: Rack(from), to: Rack(to) }
+    @expected_row(map, path, all.listed_for(path))
+  })
+}
+
+spec fn ClosedMinute.expected_row(self, map: Wiring, path: RackPath, candidates: [Switch]) -> [u8] {
+  name_at(map.rack_names, Int(path.from))
+    + [',']
+    + name_at(map.rack_names, Int(path.to))
+    + [',']
+    + @expected_figure(map, path, candidates)
+    + [',']
+    + @expected_gaps(map, candidates)
+    + ['\n']
+}
+
+// The columns bytes, status and witness.
+spec fn ClosedMinute.expected_figure(
+  self,
+  map: Wiring,
+  path: RackPath,
+  candidates: [Switch],
+) -> [u8] {
+  if candidates.find_where(switch => @verdict_on(switch) is :complete) is some(at) {
+    status = if at == 0 { ",complete,".bytes } else { ",substituted,".bytes }
+    return signed_decimal(@usable_count(path, candidates[at]))
+      + status
+      + name_at(map.switch_names, Int(candidates[at]))
+  }
+
+  if candidates.max_by(switch => @usable_count(path, switch)) is some(best)
+      and @usable_count(path, best) > 0 {
+    return signed_decimal(@usable_count(path, best))
+      + ",partial,".bytes
+      + name_at(map.switch_names, Int(best))
+  }
+
+  ",missing,".bytes
+}
+
+spec fn ClosedMinute.expected_gaps(self, map: Wiring, candidates: [Switch]) -> [u8] {
+  if candidates.size == 0 { return "no_witness".bytes }
+  count = candidates.find_where(switch => @verdict_on(switch) is :complete) else candidates.size
+  candidates[..count]
+    .map(switch => name_at(map.switch_names, Int(switch)) + [':'] + @verdict_on(switch).name.bytes)
+    .join([' '])
+}
+
+spec fn ClosedMinute.verdict_on(self, switch: Switch) -> Coverage {
+  @coverage.get(Int(switch)) else :silent
+}
+
+spec fn ClosedMinute.usable_count(self, path: RackPath, switch: Switch) -> i128 {
+  if @verdict_on(switch) is :inconsistent { 0 } else { @tally.bytes_in(View { path, switch }) }
+}
+
+spec fn name_at(names: [Text], at: Int) -> [u8] {
+  if names.get(at) is some(name) { name.bytes } else { [] }
 }

@@ -30,8 +30,9 @@ pub fn Witnesses.of(self, path: RackPath) -> [Switch] {
   @by_path[Int(path.from) * @rack_count + Int(path.to)]
 }
 
-pub spec fn Witnesses.includes(self, path: RackPath, switch: Switch) -> Bool {
-  @by_path.get(Int(path.from) * @rack_count + Int(path.to)) is some(all) and all.has(switch)
+// The same for claims, which may ask about a path that isn't in the map.
+pub spec fn Witnesses.listed_for(self, path: RackPath) -> [Switch] {
+  @by_path.get(Int(path.from) * @rack_count + Int(path.to)) else []
 }
 
 pub fn Witnesses.count_paths_with_none(self) -> Int { @by_path.count(each => each.is_empty()) }
