@@ -70,10 +70,25 @@ test "when the clock leaps by years, only the minutes that have traffic are clos
   })
 }
 
+test "when the clock leaps by no more than a day, every minute is closed" {
+  with_collector(collector => {
+    var count = 0
+    while collector.close_if_due((24 * 60 + 1) * 60_000) is not none { count += 1 }
+    expect count == 24 * 60
+  })
+}
+
+test "shutting down just after a leap of years doesn't close the minutes in between" {
+  with_collector(collector => {
+    expect collector.close_if_begun(1 << 40)?.minute == minute_of(1 << 40) - 1
+  })
+}
+
 test "shutting down closes each minute that has begun" {
   with_collector(collector => {
     var closed = List<Minute>()
-    while collector.close_if_begun(61_000) is some(each) { closed.push(each.minute) }
+    stopped = each(60_000, 61_000, 119_999)
+    while collector.close_if_begun(stopped) is some(each) { closed.push(each.minute) }
     expect closed == [0, 1]
   })
 }
@@ -92,6 +107,13 @@ fn rows_after(arrivals: [List<u8>]) -> List<Text> {
 fn Sender.report(edit self, minute: Minute) -> List<u8> {
   end = minutes.end_of(minute)
   @records(end, [Record { from: 1, to: 2, bytes: 10, start: end - 1000, end }])
+}
+
+test "a datagram that's never decoded stops spoiling minutes once its own is closed" {
+  var switch = Sender { id: 1, started: 0 }
+  rows = rows_after([switch.layout(0), switch.records(30_000, []) + [0], switch.report(1)])
+  expect rows[0] == "a,b,,missing,,top-a:undecoded spine:silent top-b:silent"
+  expect rows[1] == "a,b,10,complete,top-a,"
 }
 
 const top_a_is_inconsistent = "a,b,,missing,,top-a:inconsistent spine:silent top-b:silent"
@@ -118,6 +140,17 @@ test "after a dispute, a layout with a new id makes later minutes whole again" {
     "a,b,1000,complete,top-a,",
     "a,b,1000,complete,top-a,",
   ]
+}
+
+test "a dispute leaves alone the minutes that an earlier run reported" {
+  var first = Sender { id: 1, started: 0 }, second = Sender { id: 1, started: 60_000 }
+  rows = rows_after([
+    first.layout(0),
+    first.report(0),
+    second.layout(60_000),
+    second.layout(60_000, 100),
+  ])
+  expect rows[0] == "a,b,10,complete,top-a," and rows[1] == top_a_is_inconsistent
 }
 
 // The switch restarts at 1:10 with another sampling rate, but keeps its `started`.

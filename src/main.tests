@@ -137,6 +137,19 @@ test "stopping publishes the open minutes, and the next worker leaves them as th
   })
 }
 
+test "a minute stays open for five more by default, and Ctrl-C or a hangup publishes the rest" {
+  with_files(() => {
+    process = start_command(arguments.replace(" --wait 30s", ""))
+    wait_until(359)
+    expect a_to_b("0859") is not none and a_to_b("0900") is none
+    wait_until(362)
+    expect a_to_b("0900") is not none and a_to_b("0901") is none
+
+    process.signal(each(:int, :hup))
+    expect process.wait_for_exit(1m) == 0 and a_to_b("0906") is not none
+  })
+}
+
 test "while the disk is full, reports are still collected, and the tables follow later" {
   with_files(() => {
     process = start_worker()

@@ -23,6 +23,9 @@ pub fn publish(folder: Path, closed: ClosedMinute, map: Wiring, witnesses: Witne
   // What's saved is this minute's table, whole.
   claim before io.save_new(_, contents, _) { contents == closed.expected_csv(map, witnesses) }
 
+  // It only counts as published once its name is safely on the disk.
+  claim if result { io.save_new returned _ or io.sync_parent returned _ }
+
   // A large table takes a while to write out, and datagrams keep arriving meanwhile.
   csv = tasks.uncanceled(
     forever,

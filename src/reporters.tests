@@ -48,6 +48,7 @@ test "each reason for a short count is told apart" {
   closing = switch.heartbeat(130_000)
 
   expect coverage_after([opening, layout, records, lagging, closing]) == :complete
+  expect coverage_after([closing, lagging, records, layout, opening]) == :complete
   expect coverage_after([]) == :silent and coverage_after([opening, layout, records]) == :silent
   expect coverage_after([opening, layout, records, lagging]) == :behind
   expect coverage_after([opening, records, lagging, closing]) == :undecoded

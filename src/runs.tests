@@ -33,9 +33,9 @@ test "records wait for their layout" {
 test "records that wait for one layout don't hold up those that wait for another" {
   var bench = Bench.new()
   first = bench.sender.layout(0)
-  bench.sender.layout_id = 2
+  bench.sender.layout_id = 257
   second = bench.sender.layout(0, sampling_rate: 10)
-  for (id, bytes) in [(1, 1), (2, 2), (1, 3), (2, 4)] {
+  for (id, bytes) in [(1, 1), (257, 2), (1, 3), (257, 4)] {
     bench.sender.layout_id = u16(id)
     expect bench.deliver(bench.records(u64(bytes))) == []
   }
@@ -118,11 +118,27 @@ test "an undecoded datagram leaves a gap in a minute that began just as it was s
   expect bench.run.receipts.covers(1)
 }
 
+test "a long run with many losses takes no more memory than its last minutes do" {
+  var long = Bench.new(), recent = Bench.new()
+  for minute in 0..100 {
+    long.sender.sequence += 1
+    heartbeat = long.sender.heartbeat(minute * 60_000)
+    _ = long.deliver(heartbeat)
+    if minute >= 97 { _ = recent.deliver(heartbeat) }
+  }
+
+  long.run.forget_before(98, edit long.problems)
+  expect long.run.timeline == recent.run.timeline
+  for sequence in u32(0)..200 {
+    expect long.run.receipts.has(sequence) == recent.run.receipts.has(sequence)
+  }
+}
+
 test "only so many datagrams are parked, and the rest count as lost" {
   var bench = Bench.new()
   layout = bench.sender.layout(0)
-  for _ in 0..=max_parked { _ = bench.deliver(bench.records(1)) }
-  expect bench.deliver(layout).size == max_parked
+  for _ in 0..=50_000 { _ = bench.deliver(bench.records(1)) }
+  expect bench.deliver(layout).size == 50_000
 
   _ = bench.deliver(bench.sender.heartbeat(60_000))
   expect not bench.run.receipts.covers(0)

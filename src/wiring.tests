@@ -41,7 +41,7 @@ fn mistake_in(line: Str) -> Mistake? {
 
 test "each mistake is reported with its line" {
   expect mistake_in(each("router r 9", "rack c", "switch s", "link a")) == :unknown_line
-  expect mistake_in("rack c,d 10.3.0.0/16") == :bad_name
+  expect mistake_in("rack c{each(",", `"`, ":", "=", "é")}d 10.3.0.0/16") == :bad_name
   expect mistake_in("switch a 9") == :name_taken
   expect mistake_in(each("switch s -1", "switch s 4294967296")) == :bad_id
   expect mistake_in("switch s 2") == :id_taken
