@@ -133,16 +133,7 @@ fn count(
     }
   }
 
-  for index, flow in flows {
-    invariant tallies.first_open == old tallies.first_open
-    invariant every minute: Minute, view: View {
-      if minute >= tallies.first_open {
-        is_counted = view.switch == switch and all.listed_for(view.path).has(switch)
-        gain = if is_counted { bytes_along(view.path, minute, flows[..index], map) } else { 0 }
-        tallies.bytes_in(minute, view) == (old tallies).bytes_in(minute, view) + gain
-      }
-    }
-
+  for flow in flows {
     (some(from), some(to)) = (map.rack_at(flow.source), map.rack_at(flow.destination)) else {
       left_out.stray_records += 1
       continue

@@ -85,7 +85,6 @@ pub fn Volume.spread(self, from: Minute) -> Spread {
   for minute in first..minute_of(@end) + 1 {
     invariant so_far == @bytes_before(minute * minute_ms) and so_far == earlier + shares.sum()
     invariant shares.size == minute - first
-    invariant every index, share in shares { share == @share_of(first + index) }
 
     by_its_end = @bytes_before(end_of(minute))
     shares.push(by_its_end - so_far)

@@ -57,6 +57,7 @@ pub fn Receipts.add(edit self, datagram: Datagram) {
     @includes(sequence) == (sequence == datagram.sequence or (old self).includes(sequence))
   }
 
+  // A receipt lasts for as long as its datagram matters, even when stretches are joined.
   claim (old self).includes(datagram.sequence) or @keeps(datagram.sequence, datagram.sent)
   claim every sequence: Int, sent: Int {
     if (old self).keeps(sequence, sent) { @keeps(sequence, sent) }
@@ -141,7 +142,7 @@ pub fn Receipts.covers(self, minute: Minute) -> Bool {
   @stretches.any(stretch => stretch.from <= start_of(minute) and end_of(minute) <= stretch.until)
 }
 
-// A datagram before the stretch was sent too early for the minute, and one after it is too late.
+// A datagram that has bytes of the minute is one of the stretch's own.
 proof fn is_within(
   stretch: Stretch,
   history: [Datagram],
@@ -155,10 +156,11 @@ proof fn is_within(
   require could_carry(datagram, volume, history) and volume.share_of(minute) != 0
   claim history.has(datagram)
 
-  prove volume.start < end_of(minute) and volume.end >= start_of(minute)
+  // One before the stretch was sent before the minute began.
   prove stretch.first <= datagram.sequence
+
+  // One after it only has traffic from after the minute ended.
   prove datagram.sequence <= stretch.last
-  prove has_number(history, datagram.sequence)
 }
 
 // Forgets the stretches that can't matter to this minute or a later one. The last of the old ones

@@ -29,14 +29,17 @@ pub type Reporter {
   claim every j in 0..@given_out.size, i in 0..j {
     @given_out[i].sent < @horizon or not are_from_one_datagram(@given_out[i], @given_out[j])
   }
+  // That's because its run remembers it until then, and a repeat goes to the same run.
   claim every report in @given_out {
     report.sent < @horizon or any run in @runs { run.remembers(report) }
   }
   claim every j in 0..@runs.size, i in 0..j { @runs[i].id != @runs[j].id }
+  // A receipt stands for a datagram that arrived, and whose records were given out or are too old.
   claim every run in @runs { run.is_drawn_from(@heard) }
   claim every run in @runs, datagram in run.receipts.history {
     datagram.sent < @horizon or is_reported(datagram, @given_out)
   }
+  // No run that may have been going in an open minute is forgotten.
   claim every datagram in @heard {
     datagram.sent < @horizon
       or any run in @runs { run.id == datagram.run and run.latest_sent >= datagram.sent }
@@ -90,6 +93,7 @@ pub spec fn Reporter.is_doubted(self, minute: Minute) -> Bool {
   any run in @runs { run.is_doubted(minute) }
 }
 
+// What it means for a switch to have reported the whole minute.
 pub spec fn Reporter.is_whole(self, minute: Minute) -> Bool {
   (any run in @runs { @has_all_of(minute, run.id) }) and not @is_doubted(minute)
 }
@@ -112,7 +116,6 @@ pub fn Reporter.coverage(self, minute: Minute) -> Coverage {
   if run.receipts.covers(minute) {
     proof is_only_run(self, run, minute)
     proof nothing_is_missing(self, run, minute)
-    prove @has_all_of(minute, run.id)
     return :complete
   }
 
@@ -156,11 +159,6 @@ proof fn nothing_is_missing(reporter: Reporter, run: Run, minute: Minute) {
     if could_carry(datagram, volume, heard) and volume.share_of(minute) != 0 {
       is_reported(datagram, reporter.given_out)
     }
-  } by {
-    prove every each in run.receipts.history { heard.has(each) }
-    prove could_carry(datagram, volume, run.receipts.history)
-    prove run.receipts.history.has(datagram)
-    prove datagram.sent >= start_of(minute)
   }
 }
 

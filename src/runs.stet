@@ -238,6 +238,7 @@ pub fn Run.is_doubted(self, minute: Minute) -> Bool {
 pub fn Run.forget_before(edit self, minute: Minute, edit problems: Problems) {
   claim @id == old @id and @latest_sent == old @latest_sent
 
+  // Nothing from this minute or a later one is given up on, or could be counted again.
   claim every each in @receipts.history {
     (old @receipts.history).has(each)
       or ((old @parked).values().has(each) and each.sent < start_of(minute))
