@@ -63,6 +63,8 @@ pub fn Reporter.receive(
     if (old self).is_doubted(minute) { @is_doubted(minute) }
   }
 
+  // Its run sees every datagram, even one that looks like a repeat.
+  claim Run.receive called
   claim every report in result { report.run == old datagram.run }
 
   at = @runs.find_where(run => run.id == datagram.run) else @runs.size

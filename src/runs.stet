@@ -103,6 +103,15 @@ pub fn Run.receive(edit self, take datagram: Datagram, edit problems: Problems) 
         == ((old @timeline).is_in_step(next) and timelines.agree(old datagram, next))
   }
 
+  // A second meaning for an id is always noticed, unless its datagram is a repeat.
+  claim if layouts.parse(old datagram) returns some(layout) {
+    is_repeat =
+      (old @receipts).includes(old datagram.sequence) or (old @parked).has(old datagram.sequence)
+    if old datagram.kind is :layout and not is_repeat and not @is_out_of_step {
+      @disputed.has(layout.id) or @layouts.get(layout.id) == layout
+    }
+  }
+
   // A layout never changes its meaning. If it's withdrawn, all that was sent so far is in doubt.
   claim every id, layout in old @layouts {
     @layouts.get(id) == layout or (@disputed.has(id) and @doubted_until == @latest_sent)
@@ -148,11 +157,6 @@ pub fn Run.receive(edit self, take datagram: Datagram, edit problems: Problems) 
 // Returns the records that were waiting for this layout, or none if it can't be used.
 fn Run.take_layout(edit self, datagram: Datagram, edit problems: Problems) -> List<Report>? {
   proved require datagram.run == @id
-
-  // A second meaning is always noticed.
-  claim if layouts.parse(datagram) returns some(layout) {
-    if (old @layouts).get(layout.id) is some(known) and known != layout { @disputed.has(layout.id) }
-  }
 
   layout = layouts.parse(datagram) else {
     problems.note(:damaged, @id.switch)
@@ -251,6 +255,11 @@ pub fn Run.forget_before(edit self, minute: Minute, edit problems: Problems) {
   // Neither a layout nor a doubt is forgotten.
   claim @layouts == old @layouts and @disputed == old @disputed
   claim @doubted_until == old @doubted_until and @is_out_of_step == old @is_out_of_step
+  claim every next: Datagram {
+    if next.sent >= start_of(minute) {
+      @timeline.is_in_step(next) == (old @timeline).is_in_step(next)
+    }
+  }
 
   for _, datagram in @parked {
     if datagram.sent < start_of(minute) {
