@@ -15,6 +15,8 @@ SPEC.md is a brief, so these were decided without the owner.
 - **Should a switch that restarted without saying so be trusted again?** Not until it begins a new
   run, or the worker restarts, since its datagrams from before and after can't be told apart. Other
   witnesses stand in. Such a restart is only noticed once two datagrams that disagree have arrived.
+- **Does a damaged layout give its id a second meaning?** Not here. It leaves a gap as any damaged
+  datagram does, and a sound layout with that id is still used, whether it came before or after.
 
 ## Rules that must always hold
 1. Traffic that several switches saw is counted from only one of them in any given minute.

@@ -60,17 +60,40 @@ The columns are `from,to,bytes,status,witness,gaps`, and every ordered pair of r
 
 ## What's proved, and what's only tested
 **Proved:**
-- A row's figure is the count of just one of the path's witnesses. It's the first that was judged to
-  have the whole minute, and the figure is partial exactly when there's no such witness.
-- Splitting a record across minutes preserves its bytes exactly. Each byte goes into an open minute
-  of that switch and path, or else is returned as late.
-- Records are only decoded by a layout from the same run of the same switch, as their headers name
-  it. So a layout from before a restart is never used on later records.
-- A datagram's records aren't counted again while its sequence number is remembered.
-- The only way that the program writes a file is a call that never replaces one.
+- **Counted once.** When a minute closes, a witness's count for a path is exactly that minute's
+  shares of the records that were decoded from that switch for that path. No datagram adds to it
+  twice, however late it's repeated, and whatever the worker has forgotten since.
+- **One witness.** Every byte of a table is as "The tables" describes. So a row's figure is the
+  count of just the witness that it names, the first with the whole minute if there's one.
+- **No hidden gap.** A switch only has the whole minute if one run began by its start, no other is
+  known to overlap it, and no record of it can still be lost, undecoded or on its way.
+- **Exact splitting.** A record's shares add up to its bytes, and each is within a byte of its
+  minute's exact part. The shares of closed minutes are set aside as late, and never moved.
+- **No stale layout.** Records are only decoded by a layout from the same run of the same switch, as
+  their headers name it.
+- **Contradictions.** If a run gives a layout's id a second meaning, that id is never used again. If
+  its numbers and times disagree, nothing more of it is decoded. Either way, the switch gives no
+  figure for any open minute that it had reported by then.
+- **Saving.** What's saved is a closed minute's whole table, by a call that never replaces a file.
 
-**Only tested:** finding the witnesses, judging whether a switch's minute is whole, when sequence
-numbers are forgotten, reading and scaling a record's fields, how large each minute's share is,
-writing the CSV, and saving through crashes and a full disk. One test plays random traffic past
-switches that lose, repeat, reorder and restart, and compares the tables with the truth. Another
-runs 1,000 racks and two million records through the built program, which takes under 400 MB.
+**Where the proofs stop:**
+- They take a switch at its word. Nothing can show that it left traffic out, gave too short a `lag`,
+  or restarted without saying so, unless datagrams that disagree arrive before the minute closes.
+  Two datagrams of a run with the same `sequence` and `sent` are taken for copies.
+- A contradiction may be missed if the datagram that reveals it was sent in a closed minute. It's
+  forgotten with its run, once that has sent nothing in the open minutes and another has sent later.
+- They show that a gap is never hidden, and not that a mark is deserved. That a faultless switch's
+  records are all decoded and its minutes are `complete` is only tested. So is which of `silent`,
+  `behind`, `restarted`, `undecoded` and `lost` is named.
+- They're about one worker's memory, and calls that return. They don't follow a datagram from the
+  socket to the collector, or a closed minute through the queue to its file's name.
+
+**Only tested:** reading the wiring map, looking up racks and switches, finding the witnesses,
+accepting every valid header, reading a layout, reading and scaling a record's fields, when a minute
+closes, that old datagrams are forgotten, the log, and that nobody sees half a table after a crash
+or a full disk. One test plays random traffic past switches that lose, repeat, reorder and restart,
+and compares the tables with the truth. Another runs 1,000 racks and two million records through the
+built program, which took under 400 MB when that was measured by hand.
+
+**Checked at run time:** indexes and sums that aren't proved safe, such as a switch's place in the
+map. One that failed would stop the worker.
