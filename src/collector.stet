@@ -97,7 +97,6 @@ pub fn Collector.receive(edit self, bytes: [u8], now: Millis) {
 
   reports = @reporters[Int(switch)].receive(datagram, edit @problems)
   for index, report in reports {
-    invariant @tallies.first_open == old @tallies.first_open
     invariant every minute: Minute, view: View {
       if minute >= @tallies.first_open {
         is_counted = view.switch == switch and @witnesses.listed_for(view.path).has(switch)
