@@ -163,6 +163,21 @@ test "while the disk is full, reports are still collected, and the tables follow
   })
 }
 
+test "when more than 60 tables are waiting for the disk, the reports wait too, and none is lost" {
+  with_files(() => {
+    _ = start_worker()
+    set_disk_fault(:full)
+    play_switch(1, 65 * 60)
+
+    set_disk_fault(:ok)
+    wait(40s)
+    for minute in 0..65 {
+      expect a_to_b("{(9 + minute / 60).zero_pad(2)}{(minute % 60).zero_pad(2)}")
+        == "a,b,60000,complete,top-a,"
+    }
+  })
+}
+
 test "stopping with a full disk says how many tables were lost" {
   with_files(() => {
     process = start_worker()
