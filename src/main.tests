@@ -163,6 +163,18 @@ test "while the disk is full, reports are still collected, and the tables follow
   })
 }
 
+test "while the disk hangs, reports are still collected, and the tables follow later" {
+  with_files(() => {
+    _ = start_worker()
+    set_disk_fault(:stalled("out"))
+    play_switch(1, 300)
+
+    set_disk_fault(:ok)
+    wait(40s)
+    for minute in 0..5 { expect a_to_b("090{minute}") == "a,b,60000,complete,top-a," }
+  })
+}
+
 test "when more than 60 tables are waiting for the disk, the reports wait too, and none is lost" {
   with_files(() => {
     _ = start_worker()

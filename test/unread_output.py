@@ -1,0 +1,17 @@
+#!/usr/bin/env python3
+"""Stops the built program while its standard output is a full pipe that nobody reads."""
+import contextlib
+import os
+
+from harness import DEMO, PORT, table, worker
+import switches
+
+with worker(DEMO / "wiring.txt", "5m") as process:
+    with open(f"/proc/{process.pid}/fd/1", "wb", buffering=0) as pipe, contextlib.suppress(BlockingIOError):
+        os.set_blocking(pipe.fileno(), False)
+        while True:
+            os.write(pipe.fileno(), b"\n")
+    started = switches.play(PORT)
+
+for minute in range(3):
+    assert table(started + minute * 60_000)[4] == "db,web,60000000,complete,top-db,"
