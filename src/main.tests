@@ -1,6 +1,6 @@
 // These tests run the real main on a simulated network, disk and clock, which starts at 09:00.
 import server/scenarios {
-  CommandResult, HostProcess, power_loss, read_file, run_command, set_disk_fault, start_command,
+  CommandResult, DiskFault, HostProcess, power_loss, read_file, run_command, set_disk_fault, start_command,
   udp_connect_to, wait, write_bytes,
 }
 import tasks
@@ -172,6 +172,37 @@ test "while the disk hangs, reports are still collected, and the tables follow l
     set_disk_fault(:ok)
     wait(40s)
     for minute in 0..5 { expect a_to_b("090{minute}") == "a,b,60000,complete,top-a," }
+  })
+}
+
+// The simulator's slow disk isn't among these, since it stops every task whatever the program does.
+type DiskState = working | full | broken | hung
+
+fn DiskState.begin(self) {
+  fault: DiskFault = match self {
+    :working => :ok
+    :full => :full
+    :broken => :error
+    :hung => :stalled("out")
+  }
+
+  set_disk_fault(fault, optional: true, checks_next_run: false)
+}
+
+test "whatever the disk does meanwhile, the tables are whole once it works" (states: [DiskState; 6]) {
+  with_files(() => {
+    process = start_worker()
+    _ = tasks.all(() => play_switch(1, 240), () => {
+      for state in states {
+        state.begin()
+        wait(45s)
+      }
+    })
+
+    DiskState.working.begin()
+    wait(10s)
+    for minute in 0..4 { expect a_to_b("090{minute}") == "a,b,60000,complete,top-a," }
+    expect stop(process) == 0
   })
 }
 
