@@ -41,5 +41,7 @@ SPEC.md is a brief, so these were decided without the owner.
 - Only the tables are saved. A worker that starts publishes each minute whose wait isn't over, with
   what it missed marked, and keeps any table that's already there. Older minutes get no table, and
   nor do the empty ones when the clock leaps forward by over a day.
-- A save that fails is tried again every 5 seconds. Collecting goes on until 60 tables are waiting.
+- A save that fails is tried again every 5 seconds. While the disk fails or hangs, collecting goes on
+  until 60 tables are waiting.
+- Each new table is announced on standard output. A line that can't be written in a second is dropped.
 - Only one worker at a time can publish in a folder.

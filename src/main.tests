@@ -1,7 +1,7 @@
 // These tests run the real main on a simulated network, disk and clock, which starts at 09:00.
 import server/scenarios {
-  CommandResult, DiskFault, HostProcess, power_loss, read_file, run_command, set_disk_fault, start_command,
-  udp_connect_to, wait, write_bytes,
+  CommandResult, DiskFault, HostProcess, power_loss, read_file, run_command, set_disk_fault,
+  start_command, udp_connect_to, wait, write_bytes,
 }
 import tasks
 import ./senders { Order, Record, Sender, layout_body, two_racks }
@@ -189,15 +189,20 @@ fn DiskState.begin(self) {
   set_disk_fault(fault, optional: true, checks_next_run: false)
 }
 
-test "whatever the disk does meanwhile, the tables are whole once it works" (states: [DiskState; 6]) {
+test "whatever the disk does meanwhile, the tables are whole once it works" (
+  states: [DiskState; 6],
+) {
   with_files(() => {
     process = start_worker()
-    _ = tasks.all(() => play_switch(1, 240), () => {
-      for state in states {
-        state.begin()
-        wait(45s)
-      }
-    })
+    _ = tasks.all(
+      () => play_switch(1, 240),
+      () => {
+        for state in states {
+          state.begin()
+          wait(45s)
+        }
+      },
+    )
 
     DiskState.working.begin()
     wait(10s)

@@ -10,6 +10,9 @@ import ./witnesses { Witnesses }
 
 const retry_delay = 5s
 
+// How long a reader of standard output may hold up the next table.
+const max_print_time = 1s
+
 // Returns a name such as 2027-01-09T1005Z.csv.
 fn file_name(minute: Minute) -> Text {
   start = Moment.from_ms(start_of(minute))
@@ -35,23 +38,32 @@ pub fn publish(folder: Path, closed: ClosedMinute, map: Wiring, witnesses: Witne
   name = file_name(closed.minute)
   loop {
     is_last_try = tasks.is_canceled()
-    tasks.uncanceled(forever, () => save(folder, name, csv)) catch e {
+    is_new = tasks.uncanceled(forever, () => save(folder, name, csv)) catch e {
       Log.line("couldn't publish {name}: {e}")
       if is_last_try { return false }
       _ = tasks.sleep(retry_delay)
       continue
     }
 
+    if is_new { announce(name) } else { Log.line("kept {name}, which was already there") }
     return true
   }
 }
 
-fn save(folder: Path, name: Str, csv: Str) {
-  io.save_new("{folder}/{name}", csv) catch io.Error { reason: :exists, .. } {
-    // It's from an earlier worker, or from a try that failed before its name was on the disk.
-    io.sync_parent("{folder}/{name}")
-    return Log.line("kept {name}, which was already there")
-  }
+// Returns false if the table was already there. A disk that hangs holds up only this task.
+fn save(folder: Path, name: Str, csv: Str) -> Bool {
+  cores.without_blocking(() => {
+    io.save_new("{folder}/{name}", csv) catch io.Error { reason: :exists, .. } {
+      // It's from an earlier worker, or from a try that failed before its name was on the disk.
+      io.sync_parent("{folder}/{name}")
+      return false
+    }
 
-  Console.print("published {name}")
+    true
+  })
+}
+
+// A line that nobody reads is dropped. That isn't logged, since the log may be the same full pipe.
+fn announce(name: Str) {
+  tasks.uncanceled(max_print_time, () => io.write_stdout("published {name}\n")) catch _ {}
 }
