@@ -236,6 +236,18 @@ test "stopping with a full disk says how many tables were lost" {
   })
 }
 
+test "stopping publishes every open minute, even if that takes several minutes" {
+  with_files(() => {
+    process = start_command(arguments.replace("30s", "1h"))
+    wait(1s)
+    play_switch(1, 80)
+    set_disk_fault(:slow(2s))
+    process.signal(:term)
+    expect process.wait_for_exit(10m) == 0
+    expect a_to_b("0900") == "a,b,60000,complete,top-a,"
+  })
+}
+
 test "whatever fails, a table is there in full or not at all, and stays as it was published" {
   with_files(() => {
     process = start_worker()
