@@ -248,6 +248,33 @@ test "stopping publishes every open minute, even if that takes several minutes" 
   })
 }
 
+type OpenMinutes = Int where 2 <= it <= 40
+type SyncSeconds = Int where 1 <= it <= 20
+
+test "stopping always ends, and saves each open minute or counts it as unpublished" (
+  open: OpenMinutes,
+  sync_seconds: SyncSeconds,
+  disk: DiskState,
+  is_saving_already: Bool,
+) {
+  with_files(() => {
+    process = start_command(arguments.replace("30s", "{open - 1}m"))
+    wait(1s)
+    if disk is :working { set_disk_fault(:slow(1s * sync_seconds)) } else { disk.begin() }
+    wait_until(if is_saving_already { 62 } else { 58 })
+    process.signal(:term)
+    exit_code = process.wait_for_exit(if disk is :working { 1h } else { 3m })
+
+    due = if is_saving_already { open + 1 } else { open }
+    if disk is :working {
+      expect exit_code == 0 and process.stdout().count("published") == due
+    } else {
+      expect exit_code == 1
+      expect process.stderr().ends_with("traffic: tables that weren't published: {due}\n")
+    }
+  })
+}
+
 test "whatever fails, a table is there in full or not at all, and stays as it was published" {
   with_files(() => {
     process = start_worker()
