@@ -41,7 +41,9 @@ SPEC.md is a brief, so these were decided without the owner.
 - Only the tables are saved. A worker that starts publishes each minute whose wait isn't over, with
   what it missed marked, and keeps any table that's already there. Older minutes get no table, and
   nor do the empty ones when the clock leaps forward by over a day.
-- A save that fails is tried again every 5 seconds. While the disk fails or hangs, collecting goes on
-  until 60 tables are waiting.
+- A save that fails, or hangs for 2 minutes, is tried again after 5 seconds. Collecting goes on
+  meanwhile, until 60 tables are waiting.
+- Stopping takes as long as the open minutes take to save, with one try for each. If a save hangs for
+  2 minutes, the rest are given up too. A second Ctrl-C ends the worker at once.
 - Each new table is announced on standard output. A line that can't be written in a second is dropped.
 - Only one worker at a time can publish in a folder.

@@ -29,9 +29,6 @@ type Wait = Duration where 1s <= it <= 24h
 // This holds what arrives while the worker is busy. The system may allow less.
 const socket_buffer_bytes = 32 << 20
 
-// How long the last tables may take to publish after a signal.
-const time_to_stop = 2m
-
 // A published table is never changed or removed, since `save_new` is the only way to write a file.
 claim never uses files except [io.save_new, io.sync_parent, io.make_folders, io.lock, io.read_text]
 claim never uses io.save_new except [publisher.publish]
@@ -68,7 +65,9 @@ fn serve(options: Options) -> u8 {
 
 fn main() -> u8 {
   options = cli.read<Options>("traffic") catch e { return cli.report(e) }
-  (exit_code, _) = sockets.until_signal([:term, :int, :hup], time_to_stop, () => {
+
+  // A day's tables may be open, so stopping has no limit of its own. Each save has one.
+  (exit_code, _) = sockets.until_signal([:term, :int, :hup], forever, () => {
     serve(options) catch e { io.report(2, "traffic: {e}") }
   })
 

@@ -10,6 +10,9 @@ import ./witnesses { Witnesses }
 
 const retry_delay = 5s
 
+// A disk that takes this long over one minute's table could never keep up, so it counts as hung.
+const max_save_time = 2m
+
 // How long a reader of standard output may hold up the next table.
 const max_print_time = 1s
 
@@ -20,14 +23,15 @@ fn file_name(minute: Minute) -> Text {
   "{time.date(start)}T{clock.hour.zero_pad(2)}{clock.minute.zero_pad(2)}Z.csv"
 }
 
-// Keeps trying until the table is saved. Once the task is canceled it tries just once more, and
-// returns false if that fails.
-pub fn publish(folder: Path, closed: ClosedMinute, map: Wiring, witnesses: Witnesses) -> Bool {
+pub type Outcome = published | failed | disk_hung
+
+// Keeps trying until the table is saved. Once the task is canceled it tries at most once more.
+pub fn publish(folder: Path, closed: ClosedMinute, map: Wiring, witnesses: Witnesses) -> Outcome {
   // What's saved is this minute's table, whole.
   claim before io.save_new(_, contents, _) { contents == closed.expected_csv(map, witnesses) }
 
   // It only counts as published once its name is safely on the disk.
-  claim if result { io.save_new returned _ or io.sync_parent returned _ }
+  claim if result is :published { io.save_new returned _ or io.sync_parent returned _ }
 
   // A large table takes a while to write out, and datagrams keep arriving meanwhile.
   csv = tasks.uncanceled(
@@ -38,15 +42,16 @@ pub fn publish(folder: Path, closed: ClosedMinute, map: Wiring, witnesses: Witne
   name = file_name(closed.minute)
   loop {
     is_last_try = tasks.is_canceled()
-    is_new = tasks.uncanceled(forever, () => save(folder, name, csv)) catch e {
+    is_new = tasks.uncanceled(max_save_time, () => save(folder, name, csv)) catch e {
       Log.line("couldn't publish {name}: {e}")
-      if is_last_try { return false }
+      if e is cores.Interrupted(_) and tasks.is_canceled() { return :disk_hung }
+      if is_last_try { return :failed }
       _ = tasks.sleep(retry_delay)
       continue
     }
 
     if is_new { announce(name) } else { Log.line("kept {name}, which was already there") }
-    return true
+    return :published
   }
 }
 

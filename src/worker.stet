@@ -114,9 +114,11 @@ fn hand_over(take closed: ClosedMinute, edit state: Collector) {
 
 // Returns how many tables had to be given up.
 fn publish_all(folder: Path, map: Wiring, witnesses: Witnesses) -> Int {
-  var unpublished = 0
+  var unpublished = 0, outcome = publisher.Outcome.published
   while tasks.uncanceled(forever, () => queue.pop(closed_minutes)) is :ok(closed) {
-    if not publisher.publish(folder, closed, map, witnesses) { unpublished += 1 }
+    // A worker that's stopping doesn't wait for a hung disk again with each table.
+    if outcome is not :disk_hung { outcome = publisher.publish(folder, closed, map, witnesses) }
+    if outcome is not :published { unpublished += 1 }
   }
 
   unpublished
