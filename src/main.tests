@@ -1,7 +1,7 @@
 // These tests run the real main on a simulated network, disk and clock, which starts at 09:00.
 import server/scenarios {
-  CommandResult, DiskFault, HostProcess, power_loss, read_file, run_command, set_disk_fault,
-  start_command, udp_connect_to, wait, write_bytes,
+  CommandResult, DiskFault, HostProcess, move_clock, power_loss, read_file, run_command,
+  set_disk_fault, start_command, udp_connect_to, wait, write_bytes,
 }
 import tasks
 import ./senders { Order, Record, Sender, layout_body, two_racks }
@@ -147,6 +147,19 @@ test "a minute stays open for five more by default, and Ctrl-C or a hangup publi
 
     process.signal(each(:int, :hup))
     expect process.wait_for_exit(1m) == 0 and a_to_b("0906") is not none
+  })
+}
+
+test "a worker that starts with its clock ahead publishes once the clock has been corrected" {
+  with_files(() => {
+    lead = each(2h, 9000h)
+    move_clock(lead)
+    process = start_worker()
+    move_clock(0s - lead)
+
+    play_switch(1, 160)
+    expect a_to_b(each("0900", "0901")) == "a,b,60000,complete,top-a,"
+    expect process.stderr().starts_with("the clock was set back")
   })
 }
 
