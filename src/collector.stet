@@ -16,10 +16,13 @@ const max_clock_lead_ms = 10_000
 // After a longer leap of the clock, the empty minutes in between get no tables.
 const max_catch_up_minutes = 24 * 60
 
+// How long a minute stays open after it has ended. Every open minute is held in memory.
+pub type Wait = Duration where 1s <= it <= 24h
+
 pub type Collector {
   map: read Wiring,
   witnesses: read Witnesses,
-  wait: Duration,             // How long a minute stays open after it has ended.
+  wait: Wait,
   reporters: List<Reporter>,  // One for each switch.
   tallies: Tallies,
   // These two are since the last call of `take_log_lines`.
@@ -68,7 +71,7 @@ spec fn Collector.bears_out(self, closed: ClosedMinute) -> Bool {
     }
 }
 
-pub fn Collector.new(map: Wiring, witnesses: Witnesses, wait: Duration, now: Millis) -> Collector {
+pub fn Collector.new(map: Wiring, witnesses: Witnesses, wait: Wait, now: Millis) -> Collector {
   Collector {
     map,
     witnesses,
@@ -79,7 +82,7 @@ pub fn Collector.new(map: Wiring, witnesses: Witnesses, wait: Duration, now: Mil
   }
 }
 
-fn first_not_due(wait: Duration, now: Millis) -> Minute { minute_of(max(now - wait.ms(), 0)) }
+fn first_not_due(wait: Wait, now: Millis) -> Minute { minute_of(max(now - wait.ms(), 0)) }
 
 // Close the minutes that are due at `now` before calling this.
 pub fn Collector.receive(edit self, bytes: [u8], now: Millis) {
@@ -148,6 +151,21 @@ fn count(
 // Closes the oldest open minute, if its wait is over.
 pub fn Collector.close_if_due(edit self, now: Millis) -> ClosedMinute? {
   claim if result is some(closed) { @bears_out(closed) }
+
+  // Whatever the clock has done, once nothing is due, every minute that's still to come is open.
+  claim every minute: Minute {
+    if result is none and start_of(minute) > now { minute >= @tallies.first_open }
+  }
+
+  // No count is dropped. It stays in its minute, or leaves with it.
+  claim every minute: Minute, view: View {
+    before = (old @tallies).bytes_in(minute, view)
+    if result is some(closed) and closed.minute == minute {
+      closed.tally.bytes_in(view) == before
+    } else {
+      before == 0 or @tallies.bytes_in(minute, view) == before
+    }
+  }
 
   not_due = first_not_due(@wait, now)
   if not_due - @tallies.first_open > max_catch_up_minutes and @tallies.is_empty() {

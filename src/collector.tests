@@ -78,6 +78,51 @@ test "when the clock leaps by no more than a day, every minute is closed" {
   })
 }
 
+table ClockError | ms: Int {
+  right          | 0
+  just_ahead     | 2000
+  just_behind    | -2000
+  minutes_ahead  | 250_000
+  minutes_behind | -250_000
+  years_ahead    | 100_000_000_000
+  years_behind   | -100_000_000_000
+}
+
+// The switch's clock is right. It reports 10 bytes every 20 s, and sends each report again with the
+// next. The worker's clock is wrong for the first two minutes.
+test "whatever the clock does, no figure is wrong, and later minutes are whole again" (
+  errors: [ClockError; 6],
+) {
+  first = 10_000_000
+  map = wiring.parse(two_racks)
+  all = witnesses.find(map)
+  var collector = Collector.new(map, all, 1m, start_of(first) + errors[0].ms)
+  var switch = Sender { id: 1, started: start_of(first) }, previous = List<u8>()
+  var rows = Map<Minute, Text>()
+  for turn in 0..30 {
+    sent = start_of(first) + (turn + 1) * 20_000
+    now = sent + (errors.get(turn)?.ms else 0)
+    while collector.close_if_due(now) is some(closed) {
+      _ = rows.get_or_insert(closed.minute, closed.to_csv(map, all).lines()[2])
+    }
+
+    record = Record { from: 1, to: 2, bytes: 10, start: sent - 20_000, end: sent }
+    report = switch.records(sent, [record])
+    for bytes in [report, previous, switch.layout(sent)] { collector.receive(bytes, now) }
+    previous = report
+  }
+
+  for minute, row in rows {
+    cells = row.split(',').list()
+    truth = if minute >= first { 30 } else { 0 }
+    expect (cells[2].to_int() else 0) <= truth
+    if cells[3] == "complete" { expect cells[2].to_int() == truth }
+  }
+
+  // The minutes before these may have been published early, while the clock was ahead.
+  for minute in first + 5..first + 9 { expect rows.get(minute) == "a,b,30,complete,top-a," }
+}
+
 test "shutting down just after a leap of years doesn't close the minutes in between" {
   with_collector(collector => {
     expect collector.close_if_begun(1 << 40)?.minute == minute_of(1 << 40) - 1
@@ -250,7 +295,7 @@ fn arrivals_from(switch: Third, traffic: [Conversation], accidents: [Accident]) 
   arrivals
 }
 
-fn tables_for(traffic: [Conversation], accidents: [Accident], wait: Duration) -> List<Text> {
+fn tables_for(traffic: [Conversation], accidents: [Accident], wait: Wait) -> List<Text> {
   var arrivals = List<Arrival>()
   for switch in 0..3 { arrivals.append(arrivals_from(switch, traffic, accidents)) }
   arrivals.sort_by(arrival => arrival.at)

@@ -3,6 +3,7 @@ import cli
 import io
 import net
 import sockets
+import ./collector { Wait }
 import ./publisher
 import ./wiring
 import ./witnesses
@@ -22,9 +23,6 @@ Options is cli.Cli {
   out as "--out FOLDER"
   wait as "--wait DURATION"
 }
-
-// Every open minute is held in memory.
-type Wait = Duration where 1s <= it <= 24h
 
 // This holds what arrives while the worker is busy. The system may allow less.
 const socket_buffer_bytes = 32 << 20

@@ -7,7 +7,7 @@ import net
 import queue
 import system
 import tasks
-import ./collector { Collector }
+import ./collector { Collector, Wait }
 import ./datagrams
 import ./minutes { Millis }
 import ./publisher
@@ -37,7 +37,7 @@ fn closed_minutes(take request: queue.Request<ClosedMinute>) -> queue.Response<C
 }
 
 // Works until the task is canceled, and then publishes what it has of the minutes that are open.
-pub fn run(socket: net.Socket, map: Wiring, witnesses: Witnesses, wait: Duration, folder: Path) {
+pub fn run(socket: net.Socket, map: Wiring, witnesses: Witnesses, wait: Wait, folder: Path) {
   // The tasks share a core, so a print that nobody reads would stop the listener too.
   claim never uses Console except [io.write_stdout]
   claim never uses Stdout except [io.write_stdout]
@@ -92,7 +92,7 @@ fn tick() {
   while tasks.sleep(1s) is :woke and pass_on(none) {}
 }
 
-fn collect(map: Wiring, witnesses: Witnesses, wait: Duration) {
+fn collect(map: Wiring, witnesses: Witnesses, wait: Wait) {
   var state = Collector.new(map, witnesses, wait, now())
   while queue.pop(events) is :ok(event) {
     while take state.close_if_due(event.at) is some(closed) { hand_over(closed, edit state) }
