@@ -1,6 +1,6 @@
 // Runs the worker's tasks, which are joined by two queues:
 //
-//   listen, tick -> events -> collect -> closed minutes -> publish
+//   listen -> events -> collect -> closed minutes -> publish
 import error
 import io
 import net
@@ -23,8 +23,9 @@ const max_waiting_minutes = 60
 // How many datagrams the listener may read before other tasks have a turn.
 const max_burst = 256
 
-// A datagram, or else just the passing of time. Both go through one queue, so a minute is never
-// closed ahead of a datagram that was read in time for it.
+// A datagram, or else just the passing of time. One task queues both, so they keep their order. A
+// minute is never closed ahead of a datagram that was read in time for it, and `at` only goes back
+// if the clock did.
 data Event { at: Millis, datagram: List<u8>? }
 
 shared port Events = queue.Queue<Event> { handle }
@@ -47,7 +48,7 @@ pub fn run(socket: net.Socket, map: Wiring, witnesses: Witnesses, wait: Wait, fo
     // A cancel stops the first stage. Each of the others ends once it has emptied its queue.
     (_, _, unpublished) = tasks.all(
       () => {
-        _ = tasks.race(() => listen(socket), () => tick())
+        listen(socket)
         queue.close(events)
       },
       () => tasks.uncanceled(forever, () => collect(map, witnesses, wait)),
@@ -69,10 +70,10 @@ fn now() -> Millis {
 fn listen(socket: net.Socket) {
   loop {
     var bytes = List<u8>()
-    match Udp.receive(socket, edit bytes, datagrams.max_size) {
+    match tasks.limit_waits(1s, () => Udp.receive(socket, edit bytes, datagrams.max_size)) {
       :ok(_, _) => if not pass_on(bytes) { return }
-      :refused | :timed_out => continue
-      :canceled | :closed | :malformed => return
+      :refused | :timed_out | :canceled => if not pass_on(none) { return }
+      :closed | :malformed => return
     }
 
     // `receive` gives the collector a turn each time, so by itself it couldn't get ahead of a
@@ -87,10 +88,6 @@ fn listen(socket: net.Socket) {
 
 // Returns false if the task has been canceled.
 fn pass_on(take datagram: List<u8>?) -> Bool { queue.put(events, Event { at: now(), datagram }) }
-
-fn tick() {
-  while tasks.sleep(1s) is :woke and pass_on(none) {}
-}
 
 fn collect(map: Wiring, witnesses: Witnesses, wait: Wait) {
   var state = Collector.new(map, witnesses, wait, now())
