@@ -41,6 +41,8 @@ SPEC.md is a brief, so these were decided without the owner.
 - Only the tables are saved. A worker that starts publishes each minute whose wait isn't over, with
   what it missed marked, and keeps any table that's already there. Older minutes get no table, and
   nor do the empty ones when the clock leaps forward by over a day.
+- If the worker's clock is set back so far that the next minute is already closed, it publishes the
+  open minutes up to the last with traffic, logs that, and goes on as if it had just started.
 - A save that fails, or hangs for 2 minutes, is tried again after 5 seconds. Collecting goes on
   meanwhile, until 60 tables are waiting.
 - Stopping takes as long as the open minutes take to save, with one try for each. If a save hangs for

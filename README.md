@@ -74,6 +74,8 @@ The columns are `from,to,bytes,status,witness,gaps`, and every ordered pair of r
 - **Contradictions.** If a run gives a layout's id a second meaning, that id is never used again. If
   its numbers and times disagree, nothing more of it is decoded. Either way, the switch gives no
   figure for any open minute that it had reported by then.
+- **The worker's clock.** Whatever it does, no count is dropped before its minute closes, and once
+  the minutes that are due have closed, every minute that's still to come is open.
 - **Saving.** What's saved is a closed minute's whole table, by a call that never replaces a file.
 
 **Where the proofs stop:**
@@ -85,8 +87,9 @@ The columns are `from,to,bytes,status,witness,gaps`, and every ordered pair of r
 - They show that a gap is never hidden, and not that a mark is deserved. That a faultless switch's
   records are all decoded and its minutes are `complete` is only tested. So is which of `silent`,
   `behind`, `restarted`, `undecoded` and `lost` is named.
-- They're about one worker's memory, and calls that return. They don't follow a datagram from the
-  socket to the collector, or a closed minute through the queue to its file's name.
+- They're about one worker's memory, which begins again if its clock is set far back, and about calls
+  that return. They don't follow a datagram from the socket to the collector, or a closed minute
+  through the queue to its file's name.
 
 **Only tested:** reading the wiring map, looking up racks and switches, finding the witnesses,
 accepting every valid header, reading a layout, reading and scaling a record's fields, when a minute

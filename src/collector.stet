@@ -25,9 +25,10 @@ pub type Collector {
   wait: Wait,
   reporters: List<Reporter>,  // One for each switch.
   tallies: Tallies,
-  // These two are since the last call of `take_log_lines`.
+  // These are since the last call of `take_log_lines`.
   problems: Problems,
   left_out: LeftOut = LeftOut {},
+  was_clock_set_back: Bool = false,
 }
   // A datagram and its records are only put down to the switch that sent them.
   claim every index, reporter in @reporters {
@@ -148,13 +149,21 @@ fn count(
   }
 }
 
-// Closes the oldest open minute, if its wait is over.
+// Closes the oldest open minute, if its wait is over or the clock has been set back past it.
 pub fn Collector.close_if_due(edit self, now: Millis) -> ClosedMinute? {
   claim if result is some(closed) { @bears_out(closed) }
 
   // Whatever the clock has done, once nothing is due, every minute that's still to come is open.
   claim every minute: Minute {
     if result is none and start_of(minute) > now { minute >= @tallies.first_open }
+  }
+
+  // Nothing that's been heard is set aside while the next minute is open, so repeats stay known.
+  claim if minute_of(now) + 1 >= old @tallies.first_open {
+    @reporters.size == (old @reporters).size and every index, reporter in old @reporters {
+      @reporters[index].heard == reporter.heard
+        and @reporters[index].given_out == reporter.given_out
+    }
   }
 
   // No count is dropped. It stays in its minute, or leaves with it.
@@ -167,12 +176,28 @@ pub fn Collector.close_if_due(edit self, now: Millis) -> ClosedMinute? {
     }
   }
 
+  // The clock was set back so far that even the next minute is closed. Its receipts are forgotten,
+  // so it can't just be reopened. Hand over what's been counted, and begin as a new worker would.
+  if minute_of(now) + 1 < @tallies.first_open {
+    if not @tallies.is_empty() { return @close() }
+    @start_again(now)
+  }
+
   not_due = first_not_due(@wait, now)
   if not_due - @tallies.first_open > max_catch_up_minutes and @tallies.is_empty() {
     @tallies = Tallies.new(not_due)
   }
 
   if @tallies.first_open < not_due { @close() } else { none }
+}
+
+fn Collector.start_again(edit self, now: Millis) {
+  self = Collector {
+    ..Collector.new(@map, @witnesses, @wait, now),
+    problems: @problems,
+    left_out: @left_out,
+    was_clock_set_back: true,
+  }
 }
 
 // Closes the oldest open minute without waiting, if it has begun. This is for shutting down.
@@ -198,6 +223,10 @@ fn Collector.close(edit self) -> ClosedMinute {
 pub fn Collector.take_log_lines(edit self) -> List<Text> {
   var lines = replace(edit @problems, Problems.new()).lines()
   LeftOut { late_bytes, stray_records } = replace(edit @left_out, LeftOut {})
+  if replace(edit @was_clock_set_back, false) {
+    lines.push("the clock was set back, so collecting began again")
+  }
+
   if late_bytes > 0 {
     lines.push("{late_bytes} bytes reported after their minutes were closed")
   }

@@ -78,6 +78,21 @@ test "when the clock leaps by no more than a day, every minute is closed" {
   })
 }
 
+test "when the clock is set back, the minutes that have traffic are closed first" {
+  with_collector(collector => {
+    while collector.close_if_due(600_000) is not none {}
+    collector.hear_from(1, 600_000, [Record { ..conversation, start: 540_000, end: 600_000 }])
+
+    // The minute from 9:00 is open, so it's still the next one at 8:00.
+    expect collector.close_if_due(480_000) is none and collector.take_log_lines() == []
+    expect collector.a_to_b(479_999) == "a,b,900,complete,top-a,"
+    while collector.close_if_due(479_999) is not none {}
+    expect collector.tallies.first_open == 6
+    expect collector.take_log_lines() == ["the clock was set back, so collecting began again"]
+    expect collector.take_log_lines() == []
+  })
+}
+
 table ClockError | ms: Int {
   right          | 0
   just_ahead     | 2000
