@@ -73,17 +73,19 @@ The columns are `from,to,bytes,status,witness,gaps`, and every ordered pair of r
   their headers name it.
 - **Contradictions.** If a run gives a layout's id a second meaning, that id is never used again. If
   its numbers and times disagree, nothing more of it is decoded. Either way, the switch gives no
-  figure for any open minute that it had reported by then.
+  figure for any open minute that the run had reported by then.
 - **The worker's clock.** Whatever it does, no count is dropped before its minute closes, and once
   the minutes that are due have closed, every minute that's still to come is open.
 - **Saving.** What's saved is a closed minute's whole table, by a call that never replaces a file.
 
 **Where the proofs stop:**
-- They take a switch at its word. Nothing can show that it left traffic out, gave too short a `lag`,
-  or restarted without saying so, unless datagrams that disagree arrive before the minute closes.
-  Two datagrams of a run with the same `sequence` and `sent` are taken for copies.
-- A contradiction may be missed if the datagram that reveals it was sent in a closed minute. It's
-  forgotten with its run, once that has sent nothing in the open minutes and another has sent later.
+- They take a switch at its word. If it leaves traffic out, has the wrong time or gives too short a
+  `lag`, a wrong figure can be `complete`. The same goes for a restart that it doesn't announce,
+  unless datagrams whose numbers and times disagree arrive before the minute closes. Two datagrams
+  of a run with the same `sequence` and `sent` are taken for copies.
+- A contradiction is missed if the layout that reveals it is damaged, and may be if the datagram was
+  sent in a closed minute. It's forgotten with its run, once that has sent nothing in the open
+  minutes and another has sent later.
 - They show that a gap is never hidden, and not that a mark is deserved. That a faultless switch's
   records are all decoded and its minutes are `complete` is only tested. So is which of `silent`,
   `behind`, `restarted`, `undecoded` and `lost` is named.
@@ -93,9 +95,10 @@ The columns are `from,to,bytes,status,witness,gaps`, and every ordered pair of r
 
 **Only tested:** reading the wiring map, looking up racks and switches, finding the witnesses,
 accepting every valid header, reading a layout, reading and scaling a record's fields, when a minute
-closes, that old datagrams are forgotten, the log, and that nobody sees half a table after a crash
-or a full disk. One test plays random traffic past switches that lose, repeat, reorder and restart,
-and compares the tables with the truth. Another runs 1,000 racks and two million records through the
+closes, that old datagrams are forgotten, the log, that collecting goes on while the disk fails or
+hangs, that stopping saves every open minute, and that nobody sees half a table after a crash or a
+full disk. One test plays random traffic past switches that lose, repeat, reorder and restart, and
+compares the tables with the truth. Another runs 1,000 racks and two million records through the
 built program, which took under 400 MB when that was measured by hand.
 
 **Checked at run time:** indexes and sums that aren't proved safe, such as a switch's place in the
