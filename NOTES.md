@@ -9,14 +9,30 @@ SPEC.md is a brief, so these were decided without the owner.
 - **Should a table be corrected when reports come after it?** Not here. Readers can rely on a table
   never changing, and the bytes that came too late are logged.
 - **Is the management network trusted?** It's assumed to be. Reports aren't signed, so whoever can
-  reach the port can speak for a switch.
+  reach the port can speak for a switch. They can also slow the worker: 60,000 datagrams that each
+  name a new run keep it busy for 15 seconds.
 - **Do the switches' clocks agree?** They're assumed to. A switch's own clock says which minute its
-  traffic belongs to.
+  traffic belongs to. So one that boots in 1970, and then steps its clock forward, gives a `complete`
+  0 for the minutes that it skipped. FORMAT.md could ask for a new run at any step. One that steps
+  back has both runs' bytes in a minute, so a `partial` figure can be too large. It could be withheld.
 - **Should a switch that restarted without saying so be trusted again?** Not until it begins a new
   run, or the worker restarts, since its datagrams from before and after can't be told apart. Other
-  witnesses stand in. Such a restart is only noticed once two datagrams that disagree have arrived.
+  witnesses stand in. One datagram with a wrong number has the same effect. Such a restart is only
+  noticed once two datagrams that disagree have arrived, and until then the old layout is used.
 - **Does a damaged layout give its id a second meaning?** Not here. It leaves a gap as any damaged
-  datagram does, and a sound layout with that id is still used, whether it came before or after.
+  datagram does, and a sound layout with that id is still used, whether it came before or after. If
+  the meaning did change, later minutes can be wrong and `complete`. But if damage counted as a
+  dispute, one garbled datagram would make the id unusable until the switch restarts.
+- **Should a switch's `lag` be checked against its records?** Not here. If it's too short, a minute
+  can be `complete` with a record missing. A record from a time that the switch had already called
+  reported could make it `inconsistent`, at the cost of its figures for those minutes.
+- **Should datagrams have a checksum of their own?** Not here, since UDP has one. Of two copies the
+  first is used, so one that was cut between records gives a short figure that's `complete`.
+- **Should the minutes that the worker's clock leaps over get tables?** They do, for up to a day. If
+  the leap was a mistake, those tables say `missing` for good, and the true ones are logged as already
+  there. Without them, a worker that was paused would leave holes in the folder.
+- **May the log hold up the worker?** It does, while standard error is a full pipe that nobody reads.
+  What's missed meanwhile is marked. The alternative is to drop lines of the log.
 
 ## Rules that must always hold
 1. Traffic that several switches saw is counted from only one of them in any given minute.
@@ -30,6 +46,7 @@ SPEC.md is a brief, so these were decided without the owner.
 ## Other rules that a user would notice
 - Traffic is assumed to follow the shortest routes in the wiring map. The map is read only at startup.
 - A record with an address that's in no rack is left out, and logged.
+- The log counts late bytes once for each witness that reported them.
 - A record's bytes are spread evenly over its time. What rounding leaves over goes to later minutes.
 - A datagram that's dated more than 10 seconds ahead of the worker's clock is refused.
 - Up to 50,000 undecoded datagrams are parked for each run of a switch, and any more count as lost.
