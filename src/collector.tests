@@ -1,4 +1,4 @@
-import ./senders { Order, Record, Sender, two_racks }
+import ./senders { Order, Record, Sender, two_racks, two_switches }
 
 // The collector starts at 1:00, and waits for a minute.
 fn with_collector(scene: fn(edit Collector)) {
@@ -234,6 +234,70 @@ test "after a hidden restart, a proper one makes later minutes whole again" {
   var next = Sender { id: 1, started: 120_000 }
   rows = rows_after(hidden_restart()[..3] + [next.layout(120_000, 7), next.report(2)])
   expect rows[1] == top_a_is_inconsistent and rows[2] == "a,b,70,complete,top-a,"
+}
+
+const ten_o_clock = 1_803_895_200_000
+
+// Returns the rows from a to b of the minutes from 10:00, which are open until all has arrived.
+fn rows_from_ten(arrivals: [List<u8>], count: Size) -> List<Text> {
+  map = wiring.parse(two_switches)
+  all = witnesses.find(map)
+  now = ten_o_clock + 600_000
+  var collector = Collector.new(map, all, 10m, now), rows = List<Text>()
+  for bytes in arrivals { collector.receive(bytes, now) }
+  while collector.a_to_b(now + count * 60_000) is some(row) { rows.push(row) }
+  rows
+}
+
+// Reports 100 bytes a second from a to b, between these seconds after 10:00.
+fn Sender.report_between(edit self, from: Int, to: Int) -> List<u8> {
+  (start, end) = (ten_o_clock + from * 1000, ten_o_clock + to * 1000)
+  @records(end, [Record { from: 1, to: 2, bytes: u64((to - from) * 100), start, end }])
+}
+
+test "a switch that boots in 1970 doesn't have the minutes that its clock skips" {
+  var ta = Sender { id: 1, started: 0 }, tb = Sender { id: 2, started: ten_o_clock }
+  from_ta: List<List<u8>> = [
+    ta.layout(1000),
+    ta.heartbeat(11_000),
+    ta.heartbeat(ten_o_clock + 90_000),
+    ta.report_between(90, 120),
+    ta.report_between(120, 180),
+  ]
+
+  var from_tb: List<List<u8>> = [tb.layout(ten_o_clock)]
+  for minute in 0..3 {
+    from_tb.push(tb.report_between(minute * 60, minute * 60 + 60))
+  }
+
+  expect rows_from_ten(from_ta + from_tb, 3) == [
+    "a,b,6000,substituted,tb,ta:skipped",
+    "a,b,6000,substituted,tb,ta:skipped",
+    "a,b,6000,complete,ta,",
+  ]
+  expect rows_from_ten(from_ta, 3) == [
+    "a,b,,missing,,ta:skipped tb:silent",
+    "a,b,3000,partial,ta,ta:skipped tb:silent",
+    "a,b,6000,complete,ta,",
+  ]
+}
+
+const ta_is_idle = "a,b,0,complete,ta,"
+const ta_skipped = "a,b,,missing,,ta:skipped tb:silent"
+
+test "five minutes between heartbeats is no jump and a millisecond more is, in any order" {
+  var ta = Sender { id: 1, started: ten_o_clock }, arrivals = List<List<u8>>()
+  pause = each(300_000, 300_001)
+  for sent in [0, pause, 420_000] {
+    arrivals.insert(each(0..=arrivals.size), ta.heartbeat(ten_o_clock + sent))
+  }
+
+  rows = rows_from_ten(arrivals, 7)
+  for minute in 0..6 {
+    expect rows[minute] == if pause == 300_000 { ta_is_idle } else { ta_skipped }
+  }
+
+  expect rows[6] == ta_is_idle
 }
 
 // The rest of this file plays out true traffic past three unreliable switches, and compares the

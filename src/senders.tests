@@ -72,3 +72,14 @@ pub const two_racks = """
   link a top-a
   link b top-b
   """
+
+// The same racks, joined by just the switches 1 and 2.
+pub const two_switches = """
+  switch ta 1
+  switch tb 2
+  rack a 10.0.1.0/24
+  rack b 10.0.2.0/24
+  link a ta
+  link b tb
+  link ta tb
+  """
