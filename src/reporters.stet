@@ -95,9 +95,25 @@ pub spec fn Reporter.is_doubted(self, minute: Minute) -> Bool {
   any run in @runs { run.is_doubted(minute) }
 }
 
+spec fn Reporter.heard_between(self, run: RunId, from: Int, to: Int) -> Bool {
+  any datagram in @heard { datagram.run == run and from < datagram.sent < to }
+}
+
+// True if the run was heard from in every span of over five minutes that overlaps this minute.
+// Nothing is sent between a jump's two ends, so that rules out a jump, whichever datagrams arrived.
+spec fn Reporter.has_no_jump_over(self, minute: Minute, run: RunId) -> Bool {
+  every from: Int, to: Int {
+    if run.started <= from < end_of(minute) and start_of(minute) < to and to - from > 300_000 {
+      @heard_between(run, from, to)
+    }
+  }
+}
+
 // What it means for a switch to have reported the whole minute.
 pub spec fn Reporter.is_whole(self, minute: Minute) -> Bool {
-  (any run in @runs { @has_all_of(minute, run.id) }) and not @is_doubted(minute)
+  (any run in @runs {
+    @has_all_of(minute, run.id) and @has_no_jump_over(minute, run.id)
+  }) and not @is_doubted(minute)
 }
 
 // Call `forget_before` with this minute first, so that older trouble isn't held against it.

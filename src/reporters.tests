@@ -76,3 +76,50 @@ test "old runs are forgotten, but the last keeps its layouts through any silence
   reporter.forget_before(1000, edit problems)
   expect reporter.runs.size == 1 and reporter.deliver([second.from_rack(2, 70_000_000)]) == [2]
 }
+
+table Pause    | ms: Int {
+  instant      | 0
+  tick         | 1
+  brief        | 20_000
+  under_minute | 59_999
+  minute       | 60_000
+  longest      | 300_000
+  just_over    | 300_001
+  long         | 420_000
+}
+
+type Delay = Int where 0 <= it <= 12
+
+// A heartbeat arrives as this minute is about to close: the one in which it was sent, less 9, plus
+// its delay. So most are in time for all the minutes that need them, and some aren't.
+data Beat { pause: Pause, delay: Delay, rank: u8 }
+
+test "a minute that would be whole is skipped just if a jump overlaps it" (beats: [Beat; 8]) {
+  var switch = Sender { id: 7, started: 0 }, times = List<Int>(), sent = List<List<u8>>()
+  for beat in beats {
+    now = (times.last() else 0) + beat.pause.ms
+    times.push(now)
+    sent.push(switch.heartbeat(now))
+  }
+
+  arrivals = List.filled_by(8, at => max(times[at] / 60_000 - 9 + beats[at].delay, 0))
+  order = List.filled_by(8, at => at).sorted_by(at => beats[at].rank)
+  var reporter = Reporter.new(), problems = Problems.new()
+  for minute in 0..=times[7] / 60_000 {
+    _ = reporter.deliver(order.filter(at => arrivals[at] == minute).map(at => sent[at]))
+    reporter.forget_before(minute, edit problems)
+
+    (start, end) = (minute * 60_000, minute * 60_000 + 60_000)
+    first = times.find_last_where(time => time < start) else 0
+    has_all = times.find_where(time => time >= end) is some(last)
+      and arrivals[first..=last].all(arrival => arrival <= minute)
+    has_jump = order.any(at => {
+      before = if at == 0 { 0 } else { times[at - 1] }
+      times[at] - before > 300_000 and before < end and start < times[at]
+    })
+
+    verdict = reporter.coverage(minute).name
+    expect (verdict == "complete") == (has_all and not has_jump)
+    expect (verdict == "skipped") == (has_all and has_jump)
+  }
+}
