@@ -16,12 +16,13 @@ are unsigned and big-endian. Times are milliseconds since 1970, in UTC.
 | 28 | 4 | lag | All traffic from before `sent - lag` is in this datagram or in earlier ones |
 
 A *run* lasts from one restart to the next, and `started` names it, so no two runs of a switch may
-share that time. A switch also begins a new run if its clock is set back or its sequence numbers run
-out. So within a run, a higher `sequence` never has an earlier `sent`. `sent - lag` can't be before
-`started`.
+share that time. A switch also begins a new run at any step of its clock, forward or back, and if its
+sequence numbers run out. So within a run, a higher `sequence` never has an earlier `sent`.
+`sent - lag` can't be before `started`.
 
 A heartbeat has nothing after its header. A switch with nothing else to say should send one every
-ten seconds or so, since that's how an idle switch is told from a silent one.
+ten seconds or so, since that's how an idle switch is told from a silent one. It has to send something
+at least every five minutes, counting from `started`. A longer pause is taken for a jump of its clock.
 
 ## A layout
 

@@ -12,9 +12,8 @@ SPEC.md is a brief, so these were decided without the owner.
   reach the port can speak for a switch. They can also slow the worker: 60,000 datagrams that each
   name a new run keep it busy for 15 seconds.
 - **Do the switches' clocks agree?** They're assumed to. A switch's own clock says which minute its
-  traffic belongs to. So one that boots in 1970, and then steps its clock forward, gives a `complete`
-  0 for the minutes that it skipped. FORMAT.md could ask for a new run at any step. One that steps
-  back has both runs' bytes in a minute, so a `partial` figure can be too large. It could be withheld.
+  traffic belongs to. One that steps back has both runs' bytes in a minute, so a `partial` figure can
+  be too large. It could be withheld.
 - **Should a switch that restarted without saying so be trusted again?** Not until it begins a new
   run, or the worker restarts, since its datagrams from before and after can't be told apart. Other
   witnesses stand in. One datagram with a wrong number has the same effect. Such a restart is only
@@ -42,6 +41,8 @@ SPEC.md is a brief, so these were decided without the owner.
 5. A figure that may be short is marked: no row looks whole while a report that it needs is lost,
    undecoded or still to come.
 6. A table that has been published never changes, and nobody sees half of one.
+7. No row is `complete` or `substituted` on the word of a switch whose times jumped over any of that
+   minute.
 
 ## Other rules that a user would notice
 - Traffic is assumed to follow the shortest routes in the wiring map. The map is read only at startup.
@@ -49,6 +50,11 @@ SPEC.md is a brief, so these were decided without the owner.
 - The log counts late bytes once for each witness that reported them.
 - A record's bytes are spread evenly over its time. What rounding leaves over goes to later minutes.
 - A datagram that's dated more than 10 seconds ahead of the worker's clock is refused.
+- A jump spoils each minute that begins before its later end, and ends after its earlier one. The
+  run's layouts stay good, and its count can still be a `partial` figure.
+- When a minute closes, a run that has sent nothing since it began is forgotten, if the switch has
+  another with later times. That can happen to a switch that reboots into 1970, before it steps its
+  clock. Its jump is then marked `lost` or `undecoded`, and its records wait for its next layout.
 - Up to 50,000 undecoded datagrams are parked for each run of a switch, and any more count as lost.
   One is given up once the minute in which it was sent is closed.
 - If a run gives a layout's id two meanings, that id is unusable until the switch restarts. The

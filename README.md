@@ -56,7 +56,13 @@ The columns are `from,to,bytes,status,witness,gaps`, and every ordered pair of r
 | `restarted` | It restarted before it had reported the minute, or wasn't running yet |
 | `undecoded` | A report is damaged, or its layout hasn't arrived |
 | `lost` | A datagram never arrived, perhaps because the worker wasn't running |
+| `skipped` | It would have had the whole minute, but its times jumped over some of it |
 | `inconsistent` | It contradicted itself, so its count may be wrong either way, and isn't used |
+
+A run has a *jump* wherever two datagrams with consecutive numbers were sent more than five minutes
+apart, or number 0 was sent more than five minutes after the run started. That's what a switch shows
+if it boots in 1970 and then steps its clock. A step of five minutes or less isn't noticed, unless
+it makes the pause between two datagrams longer than that.
 
 ## What's proved, and what's only tested
 **Proved:**
@@ -67,6 +73,8 @@ The columns are `from,to,bytes,status,witness,gaps`, and every ordered pair of r
   count of just the witness that it names, the first with the whole minute if there's one.
 - **No hidden gap.** A switch only has the whole minute if one run began by its start, no other is
   known to overlap it, and no record of it can still be lost, undecoded or on its way.
+- **No skipped time.** Nor does it have the whole minute if that run has a jump over any of it,
+  whichever of its datagrams arrived, and in whatever order.
 - **Exact splitting.** A record's shares add up to its bytes, and each is within a byte of its
   minute's exact part. The shares of closed minutes are set aside as late, and never moved.
 - **No stale layout.** Records are only decoded by a layout from the same run of the same switch, as
@@ -79,16 +87,16 @@ The columns are `from,to,bytes,status,witness,gaps`, and every ordered pair of r
 - **Saving.** What's saved is a closed minute's whole table, by a call that never replaces a file.
 
 **Where the proofs stop:**
-- They take a switch at its word. If it leaves traffic out, has the wrong time or gives too short a
-  `lag`, a wrong figure can be `complete`. The same goes for a restart that it doesn't announce,
-  unless datagrams whose numbers and times disagree arrive before the minute closes. Two datagrams
-  of a run with the same `sequence` and `sent` are taken for copies.
+- They take a switch at its word. If it leaves traffic out, has the wrong time with no jump to show
+  for it, or gives too short a `lag`, a wrong figure can be `complete`. The same goes for a restart
+  that it doesn't announce, unless datagrams whose numbers and times disagree arrive before the
+  minute closes. Two datagrams of a run with the same `sequence` and `sent` are taken for copies.
 - A contradiction is missed if the layout that reveals it is damaged, and may be if the datagram was
   sent in a closed minute. It's forgotten with its run, once that has sent nothing in the open
   minutes and another has sent later.
 - They show that a gap is never hidden, and not that a mark is deserved. That a faultless switch's
   records are all decoded and its minutes are `complete` is only tested. So is which of `silent`,
-  `behind`, `restarted`, `undecoded` and `lost` is named.
+  `behind`, `restarted`, `undecoded`, `lost` and `skipped` is named.
 - They're about one worker's memory, which begins again if its clock is set far back, and about calls
   that return. They don't follow a datagram from the socket to the collector, or a closed minute
   through the queue to its file's name.

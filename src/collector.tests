@@ -81,7 +81,10 @@ test "when the clock leaps by no more than a day, every minute is closed" {
 test "when the clock is set back, the minutes that have traffic are closed first" {
   with_collector(collector => {
     while collector.close_if_due(600_000) is not none {}
-    collector.hear_from(1, 600_000, [Record { ..conversation, start: 540_000, end: 600_000 }])
+    var switch = Sender { id: 1, started: 540_000 }
+    record = Record { ..conversation, start: 540_000, end: 600_000 }
+    collector.receive(switch.layout(540_000), 600_000)
+    collector.receive(switch.records(600_000, [record]), 600_000)
 
     // The minute from 9:00 is open, so it's still the next one at 8:00.
     expect collector.close_if_due(480_000) is none and collector.take_log_lines() == []

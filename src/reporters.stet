@@ -5,6 +5,7 @@ import ./minutes { Minute, Volume, end_of, start_of }
 import ./problems { Problems }
 import ./receipts { could_carry }
 import ./runs { Run, is_reported }
+import ./timelines { would_skip }
 
 // Whether a switch's count for a minute is whole, or else why it may be short.
 pub type Coverage =
@@ -15,6 +16,7 @@ pub type Coverage =
   | restarted     // No one run lasted for the whole minute and reported it.
   | undecoded     // Something that it sent since the minute began couldn't be decoded.
   | lost          // A datagram that may have held some of the minute never arrived.
+  | skipped       // Nothing is missing, but its clock jumped over some of the minute.
 
 // An earlier run is kept for a while, since its last datagrams may be overtaken by the next run's.
 pub type Reporter {
@@ -38,6 +40,10 @@ pub type Reporter {
   claim every run in @runs { run.is_drawn_from(@heard) }
   claim every run in @runs, datagram in run.receipts.history {
     datagram.sent < @horizon or is_reported(datagram, @given_out)
+  }
+  // A run's timeline only has the times of its own datagrams.
+  claim every run in @runs, from: Int, to: Int {
+    if run.timeline.has_time_between(from, to) { @heard_between(run.id, from, to) }
   }
   // No run that may have been going in an open minute is forgotten.
   claim every datagram in @heard {
@@ -103,9 +109,7 @@ spec fn Reporter.heard_between(self, run: RunId, from: Int, to: Int) -> Bool {
 // Nothing is sent between a jump's two ends, so that rules out a jump, whichever datagrams arrived.
 spec fn Reporter.has_no_jump_over(self, minute: Minute, run: RunId) -> Bool {
   every from: Int, to: Int {
-    if run.started <= from < end_of(minute) and start_of(minute) < to and to - from > 300_000 {
-      @heard_between(run, from, to)
-    }
+    if run.started <= from and would_skip(from, to, minute) { @heard_between(run, from, to) }
   }
 }
 
@@ -132,8 +136,10 @@ pub fn Reporter.coverage(self, minute: Minute) -> Coverage {
     else return :restarted
 
   if run.receipts.covers(minute) {
+    if not run.timeline.is_steady_through(minute, run.id.started) { return :skipped }
     proof is_only_run(self, run, minute)
     proof nothing_is_missing(self, run, minute)
+    proof has_not_jumped(self, run, minute)
     return :complete
   }
 
@@ -178,6 +184,11 @@ proof fn nothing_is_missing(reporter: Reporter, run: Run, minute: Minute) {
       is_reported(datagram, reporter.given_out)
     }
   }
+}
+
+proof fn has_not_jumped(reporter: Reporter, run: Run, minute: Minute) {
+  require reporter.runs.has(run) and run.timeline.is_steady_through(minute, run.id.started)
+  claim reporter.has_no_jump_over(minute, run.id)
 }
 
 // No minute that's still remembered has bytes from two copies of one datagram.

@@ -123,3 +123,13 @@ test "a minute that would be whole is skipped just if a jump overlaps it" (beats
     expect (verdict == "skipped") == (has_all and has_jump)
   }
 }
+
+test "a jump leaves a gap even if its run was forgotten before it" {
+  var earlier = Sender { id: 7, started: 600_000 }, rebooted = Sender { id: 7, started: 0 }
+  var reporter = Reporter.new(), problems = Problems.new()
+  _ = reporter.deliver([earlier.heartbeat(600_000), rebooted.heartbeat(1000)])
+  reporter.forget_before(11, edit problems)
+
+  _ = reporter.deliver([rebooted.heartbeat(690_000), rebooted.heartbeat(780_000)])
+  expect reporter.coverage(11) == :lost and reporter.coverage(12) == :complete
+}

@@ -17,7 +17,7 @@ pub type Run {
   pub readonly reported_until: Millis,
   // If the run has contradicted itself, what it sent up to this time may have been misread.
   pub readonly doubted_until: Millis? = none,
-  timeline: Timeline,
+  pub readonly timeline: Timeline,
   // Once a datagram has been out of step, there's no telling which side of a restart any is from.
   is_out_of_step: Bool = false,
   layouts: Map<LayoutId, Layout> = Map(),

@@ -2,7 +2,10 @@
 // one is never sent earlier. So a datagram that's out of step with these is no repeat: the switch
 // has restarted or set its clock back without saying so.
 import ./datagrams { Datagram }
-import ./minutes { Millis, Minute, start_of }
+import ./minutes { Millis, Minute, end_of, start_of }
+
+// A switch sends at least this often, so a longer pause may be a jump of its clock.
+const max_pause_ms = 300_000
 
 data Stamp { sequence: u32, sent: Millis }
 
@@ -47,6 +50,36 @@ pub fn Timeline.add(edit self, datagram: Datagram) -> Bool {
   if at > 0 and @stamps[at - 1].sent > datagram.sent { return false }
   @stamps.insert(at, Stamp { sequence: datagram.sequence, sent: datagram.sent })
   true
+}
+
+pub spec fn Timeline.has_time_between(self, from: Int, to: Int) -> Bool {
+  any stamp in @stamps { from < stamp.sent < to }
+}
+
+// True if a jump between these times would pass over some of the minute.
+pub spec fn would_skip(from: Int, to: Int, minute: Minute) -> Bool {
+  to - from > 300_000 and from < end_of(minute) and start_of(minute) < to
+}
+
+// Returns true if the run's times go right through this minute with no long pause. A datagram
+// that's lost or forgotten only makes a pause look longer.
+pub fn Timeline.is_steady_through(self, minute: Minute, started: Millis) -> Bool {
+  claim every from: Int, to: Int {
+    if result and started <= from and would_skip(from, to, minute) { @has_time_between(from, to) }
+  }
+
+  var previous = started
+  for stamp in @stamps {
+    invariant every from: Int, to: Int {
+      if started <= from < previous and would_skip(from, to, minute) { @has_time_between(from, to) }
+    }
+
+    if stamp.sent > start_of(minute) and stamp.sent - previous > max_pause_ms { return false }
+    if stamp.sent >= end_of(minute) { return true }
+    previous = stamp.sent
+  }
+
+  false
 }
 
 // Forgets the datagrams from before this minute, except the last.
