@@ -4,7 +4,7 @@ import server/scenarios {
   set_disk_fault, start_command, udp_connect_to, wait, write_bytes,
 }
 import tasks
-import ./senders { Order, Record, Sender, layout_body, two_racks }
+import ./senders { Order, Record, Sender, layout_body, two_racks, two_switches }
 
 with scenarios
 
@@ -12,7 +12,12 @@ const arguments = "--wiring map --listen 127.0.0.1:8090 --out out --wait 30s"
 const nine_o_clock = 1_803_891_600_000
 
 fn with_files(scene: fn()) {
-  scenarios.run(main, autostart: false, files: [("map", two_racks), ("bad", "\nrack a")], scene)
+  scenarios.run(
+    main,
+    autostart: false,
+    files: [("map", two_racks), ("pair", two_switches), ("bad", "\nrack a")],
+    scene,
+  )
 }
 
 fn start_worker() -> HostProcess {
@@ -160,6 +165,64 @@ test "a worker that starts with its clock ahead publishes once the clock has bee
     play_switch(1, 160)
     expect a_to_b(each("0900", "0901")) == "a,b,60000,complete,top-a,"
     expect process.stderr().starts_with("the clock was set back")
+  })
+}
+
+// Starts a worker for the switches ta and tb at 10:00:30, with the usual wait of five minutes.
+fn start_at_ten() -> HostProcess {
+  wait_until(3630)
+  process = start_command("--wiring pair --listen 127.0.0.1:8090 --out out")
+  wait(100ms)
+  process
+}
+
+test "a brief leap of the worker's clock publishes nothing, and doesn't keep the true tables out" {
+  with_files(() => {
+    process = start_at_ten()
+    move_clock(2h)
+    wait(10s)
+    expect process.stdout().count("published") == 0
+    expect process.stderr() == "120 minutes fell due at once with no traffic, and got no tables\n"
+
+    move_clock(0s - 2h)
+    var ta = Sender { id: 1, started: nine_o_clock + 3_600_000 }
+    for minute in 61..=91 {
+      wait_until(minute * 60)
+      end = nine_o_clock + minute * 60_000
+      record = Record { from: 1, to: 2, bytes: 6000, start: end - 60_000, end }
+      send(ta, ta.records(end, if minute == 91 { [record] } else { [] }))
+      send(ta, ta.layout(end))
+    }
+
+    wait(302s)
+    expect a_to_b("1030") == "a,b,6000,complete,ta,"
+    expect process.stderr().count("got no tables") == 1
+  })
+}
+
+test "ten empty minutes that fall due at once get tables, and eleven get none" {
+  with_files(() => {
+    process = start_at_ten()
+    leap = each(10m, 11m)
+    move_clock(leap)
+    wait(10s)
+    if leap == 10m {
+      expect process.stdout().count("published") == 10 and process.stderr() == ""
+      expect a_to_b("0955") is not none and a_to_b("1004") is not none
+    } else {
+      expect process.stdout().count("published") == 0
+      expect process.stderr() == "11 minutes fell due at once with no traffic, and got no tables\n"
+    }
+  })
+}
+
+test "stopping just after a leap logs the minutes that got no tables, and publishes the open ones" {
+  with_files(() => {
+    process = start_at_ten()
+    move_clock(2h)
+    expect stop(process) == 0 and process.stdout().count("published") == 6
+    expect a_to_b("1155") is not none and a_to_b("1200") is not none
+    expect process.stderr() == "120 minutes fell due at once with no traffic, and got no tables\n"
   })
 }
 
