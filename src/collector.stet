@@ -176,6 +176,18 @@ pub fn Collector.close_if_due(edit self, now: Millis) -> ClosedMinute? {
     }
   }
 
+  // A minute that's due gets a table just if it fell due in the last ten minutes, or it or a later
+  // one has traffic. So a leap of the clock can't fill the folder with empty tables.
+  spec oldest = old @tallies.first_open
+  spec overdue = now - (old @wait).ms() - (oldest + 1) * 60_000
+  claim if overdue >= 0 {
+    if overdue < 600_000 or (old @tallies).has_traffic() {
+      result is some(closed) and closed.minute == oldest
+    } else {
+      result is none and (@tallies.first_open + 1) * 60_000 + @wait.ms() > now
+    }
+  }
+
   // The clock was set back so far that even the next minute is closed. Its receipts are forgotten,
   // so it can't just be reopened. Hand over what's been counted, and begin as a new worker would.
   if minute_of(now) + 1 < @tallies.first_open {

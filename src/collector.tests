@@ -78,6 +78,42 @@ test "when the clock leaps by no more than a day, every minute is closed" {
   })
 }
 
+type Halves = Int where 0 <= it <= 8
+type LeapMinutes = Int where 0 <= it <= 30
+type WaitMinutes = Int where 1 <= it <= 20
+
+// A record, whose times are in half minutes before the clock leaps.
+data Piece { ended: Halves, length: Halves, has_bytes: Bool }
+
+test "after any leap, the minutes up to the last with traffic get tables, and at most ten more" (
+  pieces: [Piece; 2],
+  wait: WaitMinutes,
+  leap: LeapMinutes,
+) {
+  (now, first) = (start_of(100), 100 - wait)
+  records = pieces.map(piece => {
+    end = now - piece.ended * 30_000
+    bytes: u64 = if piece.has_bytes { 900 } else { 0 }
+    Record { ..conversation, bytes, start: end - piece.length * 30_000, end }
+  })
+
+  map = wiring.parse(two_racks)
+  all = witnesses.find(map)
+  var collector = Collector.new(map, all, 1m * wait, now), closed = List<Minute>()
+  collector.hear_from(1, now, records)
+  while collector.close_if_due(now + leap * 60_000) is some(each) { closed.push(each.minute) }
+
+  // A record that ends just as a minute begins has no bytes in it.
+  last_busy = records
+    .filter(record => record.bytes > 0)
+    .map(record => max(record.start, record.end - 1) / 60_000)
+    .max()
+  busy = max((last_busy else 0) + 1 - first, 0)
+  count = if leap - busy > 10 { busy } else { leap }
+  expect closed == List.filled_by(count, index => first + index)
+  expect collector.tallies.first_open == first + leap
+}
+
 test "when the clock is set back, the minutes that have traffic are closed first" {
   with_collector(collector => {
     while collector.close_if_due(600_000) is not none {}

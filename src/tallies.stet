@@ -21,6 +21,10 @@ pub spec fn Tallies.bytes_in(self, minute: Int, view: View) -> Int {
   if @open.get(minute - @first_open) is some(tally) { tally.bytes_in(view) } else { 0 }
 }
 
+pub spec fn Tallies.has_traffic(self) -> Bool {
+  any minute: Int, view: View { @bytes_in(minute, view) != 0 }
+}
+
 pub fn Tallies.new(first_open: Minute) -> Tallies { Tallies { first_open } }
 
 pub fn Tallies.is_empty(self) -> Bool { @open.is_empty() }
