@@ -27,9 +27,6 @@ SPEC.md is a brief, so these were decided without the owner.
   reported could make it `inconsistent`, at the cost of its figures for those minutes.
 - **Should datagrams have a checksum of their own?** Not here, since UDP has one. Of two copies the
   first is used, so one that was cut between records gives a short figure that's `complete`.
-- **Should the minutes that the worker's clock leaps over get tables?** They do, for up to a day. If
-  the leap was a mistake, those tables say `missing` for good, and the true ones are logged as already
-  there. Without them, a worker that was paused would leave holes in the folder.
 - **May the log hold up the worker?** It does, while standard error is a full pipe that nobody reads.
   What's missed meanwhile is marked. The alternative is to drop lines of the log.
 
@@ -43,6 +40,7 @@ SPEC.md is a brief, so these were decided without the owner.
 6. A table that has been published never changes, and nobody sees half of one.
 7. No row is `complete` or `substituted` on the word of a switch whose times jumped over any of that
    minute.
+8. No counted traffic is dropped because the worker's clock leapt.
 
 ## Other rules that a user would notice
 - Traffic is assumed to follow the shortest routes in the wiring map. The map is read only at startup.
@@ -62,8 +60,9 @@ SPEC.md is a brief, so these were decided without the owner.
 - If a run uses a sequence number at two different times, or sends a higher one earlier, the rest of
   it is ignored and logged. The switch is `inconsistent` in the run's open minutes and later ones.
 - Only the tables are saved. A worker that starts publishes each minute whose wait isn't over, with
-  what it missed marked, and keeps any table that's already there. Older minutes get no table, and
-  nor do the empty ones when the clock leaps forward by over a day.
+  what it missed marked, and keeps any table that's already there. Older minutes get no table.
+- A minute has traffic if at least one byte has been counted in it. So after a leap of the clock, a
+  minute with only heartbeats, or with records that are still parked, may get no table.
 - If the worker's clock is set back so far that the next minute is already closed, it publishes the
   open minutes up to the last with traffic, logs that, and goes on as if it had just started.
 - A save that fails, or hangs for 2 minutes, is tried again after 5 seconds. Collecting goes on

@@ -24,6 +24,10 @@ A minute's table is saved under a name like 2027-01-09T1005Z.csv once the minute
 they stand. The exit code is then 0, or 1 if a table couldn't be saved. It's 2 if the worker couldn't
 start. Refused datagrams and late bytes are summed up on standard error once a minute.
 
+If more than ten minutes fall due at once after the last one with traffic, as when the worker's
+clock leaps forward or it was paused, they get no tables, and the log says how many. A table that
+was published while the clock was wrong stays, and keeps the true one out.
+
 ## The wiring map
 [demo/wiring.txt](demo/wiring.txt) is an example. A name has to be declared before it's linked.
 
@@ -83,7 +87,8 @@ it makes the pause between two datagrams longer than that.
   its numbers and times disagree, nothing more of it is decoded. Either way, the switch gives no
   figure for any open minute that the run had reported by then.
 - **The worker's clock.** Whatever it does, no count is dropped before its minute closes, and once
-  the minutes that are due have closed, every minute that's still to come is open.
+  the minutes that are due have closed, every minute that's still to come is open. A minute that's
+  due gets a table just if it fell due in the last ten minutes, or it or a later one has traffic.
 - **Saving.** What's saved is a closed minute's whole table, by a call that never replaces a file.
 
 **Where the proofs stop:**

@@ -13,8 +13,9 @@ import ./witnesses { RackPath, Witnesses }
 // A switch whose clock is further ahead would put its traffic in the wrong minutes.
 const max_clock_lead_ms = 10_000
 
-// After a longer leap of the clock, the empty minutes in between get no tables.
-const max_catch_up_minutes = 24 * 60
+// If more empty minutes than this are due at once, they get no tables. The clock may have leapt by
+// mistake, and their tables would keep the true ones out.
+const max_catch_up_minutes = 10
 
 // How long a minute stays open after it has ended. Every open minute is held in memory.
 pub type Wait = Duration where 1s <= it <= 24h
@@ -44,7 +45,7 @@ pub type Collector {
   // Nothing is forgotten of a minute that's still open.
   claim every reporter in @reporters { reporter.horizon <= start_of(@tallies.first_open) }
 
-data LeftOut { late_bytes: i128 = 0, stray_records: Int = 0 }
+data LeftOut { minutes: Int = 0, late_bytes: i128 = 0, stray_records: Int = 0 }
 
 // The bytes in these records that went along the path in that minute.
 spec fn bytes_along(path: RackPath, minute: Int, flows: [Flow], map: Wiring) -> Int {
@@ -197,6 +198,7 @@ pub fn Collector.close_if_due(edit self, now: Millis) -> ClosedMinute? {
 
   not_due = first_not_due(@wait, now)
   if not_due - @tallies.first_open > max_catch_up_minutes and @tallies.is_empty() {
+    @left_out.minutes += not_due - @tallies.first_open
     @tallies = Tallies.new(not_due)
   }
 
@@ -231,10 +233,16 @@ fn Collector.close(edit self) -> ClosedMinute {
   ClosedMinute { minute, coverage, tally: @tallies.close() }
 }
 
+pub fn Collector.has_left_out_minutes(self) -> Bool { @left_out.minutes > 0 }
+
 // Describes what has been left out of the tables since the last call.
 pub fn Collector.take_log_lines(edit self) -> List<Text> {
   var lines = replace(edit @problems, Problems.new()).lines()
-  LeftOut { late_bytes, stray_records } = replace(edit @left_out, LeftOut {})
+  LeftOut { minutes: minute_count, late_bytes, stray_records } = replace(edit @left_out, LeftOut {})
+  if minute_count > 0 {
+    lines.push("{minute_count} minutes fell due at once with no traffic, and got no tables")
+  }
+
   if replace(edit @was_clock_set_back, false) {
     lines.push("the clock was set back, so collecting began again")
   }

@@ -70,11 +70,11 @@ test "when the clock leaps by years, only the minutes that have traffic are clos
   })
 }
 
-test "when the clock leaps by no more than a day, every minute is closed" {
+test "when the clock leaps by no more than ten minutes, every minute is closed" {
   with_collector(collector => {
     var count = 0
-    while collector.close_if_due((24 * 60 + 1) * 60_000) is not none { count += 1 }
-    expect count == 24 * 60
+    while collector.close_if_due(11 * 60_000) is not none { count += 1 }
+    expect count == 10
   })
 }
 
@@ -112,6 +112,7 @@ test "after any leap, the minutes up to the last with traffic get tables, and at
   count = if leap - busy > 10 { busy } else { leap }
   expect closed == List.filled_by(count, index => first + index)
   expect collector.tallies.first_open == first + leap
+  expect collector.left_out.minutes == leap - count
 }
 
 test "when the clock is set back, the minutes that have traffic are closed first" {

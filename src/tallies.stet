@@ -27,7 +27,12 @@ pub spec fn Tallies.has_traffic(self) -> Bool {
 
 pub fn Tallies.new(first_open: Minute) -> Tallies { Tallies { first_open } }
 
-pub fn Tallies.is_empty(self) -> Bool { @open.is_empty() }
+// A count may be zero, as when a record ends just as a minute begins, and that's no traffic.
+pub fn Tallies.is_empty(self) -> Bool {
+  claim result == not @has_traffic()
+
+  @open.all(tally => tally.bytes.all((_, count) => count == 0))
+}
 
 spec fn Tallies.total(self, view: View) -> Int { @open.sum(tally => tally.bytes_in(view)) }
 

@@ -93,6 +93,7 @@ fn collect(map: Wiring, witnesses: Witnesses, wait: Wait) {
   var state = Collector.new(map, witnesses, wait, now())
   while queue.pop(events) is :ok(event) {
     while take state.close_if_due(event.at) is some(closed) { hand_over(closed, edit state) }
+    if state.has_left_out_minutes() { log_summary(edit state) }
     if event.datagram is some(bytes) { state.receive(bytes, event.at) }
 
     // Let the listener empty the socket, whose buffer is much smaller than the queue.
@@ -105,8 +106,12 @@ fn collect(map: Wiring, witnesses: Witnesses, wait: Wait) {
 }
 
 fn hand_over(take closed: ClosedMinute, edit state: Collector) {
-  for line in state.take_log_lines() { Log.line(system.unquoted_line(line)) }
+  log_summary(edit state)
   if not queue.put(closed_minutes, closed) { panic("only the collector closes this queue") }
+}
+
+fn log_summary(edit state: Collector) {
+  for line in state.take_log_lines() { Log.line(system.unquoted_line(line)) }
 }
 
 // Returns how many tables had to be given up.
