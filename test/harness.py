@@ -12,10 +12,11 @@ sys.path.insert(0, str(DEMO))
 
 
 @contextlib.contextmanager
-def worker(wiring, wait):
+def worker(wiring, wait, stderr=None):
     """Runs the block while the worker listens, and then stops it with SIGTERM."""
     command = [os.environ["PROGRAM"], "--wiring", wiring, "--out", "tables", "--wait", wait]
-    with subprocess.Popen(command + ["--listen", f"127.0.0.1:{PORT}"], stdout=subprocess.PIPE) as process:
+    command += ["--listen", f"127.0.0.1:{PORT}"]
+    with subprocess.Popen(command, stdout=subprocess.PIPE, stderr=stderr) as process:
         try:
             assert process.stdout.readline().startswith(b"listening")
             yield process

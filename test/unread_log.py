@@ -1,0 +1,55 @@
+#!/usr/bin/env python3
+"""Runs the built program while its standard error is a full pipe that nobody reads."""
+import contextlib
+import os
+import pathlib
+import socket
+import time
+
+from harness import PORT, table, worker
+from switches import Switch
+
+pathlib.Path("map.txt").write_text(
+    "switch ta 1\nswitch tb 2\nrack a 10.0.1.0/24\nrack b 10.0.2.0/24\nlink a ta\nlink b tb\nlink ta tb\n"
+)
+
+
+def fill(descriptor):
+    os.set_blocking(descriptor, False)
+    with contextlib.suppress(BlockingIOError):
+        while True:
+            os.write(descriptor, b"\n")
+    os.set_blocking(descriptor, True)
+
+
+def last_minute():
+    """Returns the last whole minute's start, and a wait that will close it in four or five seconds."""
+    now = int(time.time())
+    return (now // 60 - 1) * 60_000, f"{now % 60 + 5}s"
+
+
+def report_with_junk(start):
+    switch = Switch(1, start - 1000)
+    datagrams = [switch.layout(start)]
+    for end in range(start + 10_000, start + 60_001, 10_000):
+        datagrams += [switch.records(end, [("10.0.1.1", "10.0.2.1", 1000, end - 10_000, end)]), b"junk"]
+    with socket.socket(socket.AF_INET, socket.SOCK_DGRAM) as out:
+        for datagram in datagrams:
+            out.sendto(datagram, ("127.0.0.1", PORT))
+
+
+def expect_table(start):
+    for _ in range(120):
+        with contextlib.suppress(FileNotFoundError):
+            assert table(start)[2] == "a,b,6000,complete,ta,", table(start)
+            return
+        time.sleep(0.1)
+    raise TimeoutError("the table wasn't published when it was due")
+
+
+_, log = os.pipe()
+fill(log)
+start, wait = last_minute()
+with worker("map.txt", wait, stderr=log):
+    report_with_junk(start)
+    expect_table(start)
