@@ -31,7 +31,13 @@ const socket_buffer_bytes = 32 << 20
 claim never uses files except [io.save_new, io.sync_parent, io.make_folders, io.lock, io.read_text]
 claim never uses io.save_new except [publisher.publish]
 
-fn serve(options: Options) -> u8 {
+// The tasks share a core, so a line that nobody reads would stop them all. That's why `Log` isn't
+// in this list.
+fn serve(options: Options) -> u8
+    uses files, network, tasks, Clock, Random, Timer, Datagrams.set_option, Stdout {
+  claim never uses Console except [io.write_stdout]
+  claim never uses Stdout except [io.write_stdout]
+
   map = wiring.parse(io.read_text(options.wiring.path())) catch wiring.BadLine(e) {
     return io.report(2, "traffic: {options.wiring}: {e}")
   }

@@ -2,7 +2,6 @@
 //
 //   listen -> events -> collect -> closed minutes -> publish
 import error
-import io
 import net
 import queue
 import system
@@ -39,10 +38,6 @@ fn closed_minutes(take request: queue.Request<ClosedMinute>) -> queue.Response<C
 
 // Works until the task is canceled, and then publishes what it has of the minutes that are open.
 pub fn run(socket: net.Socket, map: Wiring, witnesses: Witnesses, wait: Wait, folder: Path) {
-  // The tasks share a core, so a print that nobody reads would stop the listener too.
-  claim never uses Console except [io.write_stdout]
-  claim never uses Stdout except [io.write_stdout]
-
   with Events = queue.Queue<Event>.new(max_waiting_events),
       ClosedMinutes = queue.Queue<ClosedMinute>.new(max_waiting_minutes) {
     // A cancel stops the first stage. Each of the others ends once it has emptied its queue.

@@ -38,6 +38,15 @@ def wait_until_read():
     raise TimeoutError("the worker has stopped reading")
 
 
+def fill(descriptor):
+    """Writes empty lines until there's no room for more."""
+    os.set_blocking(descriptor, False)
+    with contextlib.suppress(BlockingIOError):
+        while True:
+            os.write(descriptor, b"\n")
+    os.set_blocking(descriptor, True)
+
+
 def table(start_ms):
     name = time.strftime("%Y-%m-%dT%H%MZ.csv", time.gmtime(start_ms // 1000))
     return pathlib.Path("tables", name).read_text().splitlines()

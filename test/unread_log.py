@@ -6,20 +6,12 @@ import pathlib
 import socket
 import time
 
-from harness import PORT, table, worker
+from harness import PORT, fill, table, worker
 from switches import Switch
 
 pathlib.Path("map.txt").write_text(
     "switch ta 1\nswitch tb 2\nrack a 10.0.1.0/24\nrack b 10.0.2.0/24\nlink a ta\nlink b tb\nlink ta tb\n"
 )
-
-
-def fill(descriptor):
-    os.set_blocking(descriptor, False)
-    with contextlib.suppress(BlockingIOError):
-        while True:
-            os.write(descriptor, b"\n")
-    os.set_blocking(descriptor, True)
 
 
 def last_minute():
