@@ -27,8 +27,6 @@ SPEC.md is a brief, so these were decided without the owner.
   reported could make it `inconsistent`, at the cost of its figures for those minutes.
 - **Should datagrams have a checksum of their own?** Not here, since UDP has one. Of two copies the
   first is used, so one that was cut between records gives a short figure that's `complete`.
-- **May the log hold up the worker?** It does, while standard error is a full pipe that nobody reads.
-  What's missed meanwhile is marked. The alternative is to drop lines of the log.
 
 ## Rules that must always hold
 1. Traffic that several switches saw is counted from only one of them in any given minute.
@@ -41,6 +39,7 @@ SPEC.md is a brief, so these were decided without the owner.
 7. No row is `complete` or `substituted` on the word of a switch whose times jumped over any of that
    minute.
 8. No counted traffic is dropped because the worker's clock leapt.
+9. Tables keep coming when nobody reads the log.
 
 ## Other rules that a user would notice
 - Traffic is assumed to follow the shortest routes in the wiring map. The map is read only at startup.
@@ -69,5 +68,7 @@ SPEC.md is a brief, so these were decided without the owner.
   meanwhile, until 60 tables are waiting.
 - Stopping takes as long as the open minutes take to save, with one try for each. If a save hangs for
   2 minutes, the rest are given up too. A second Ctrl-C ends the worker at once.
-- Each new table is announced on standard output. A line that can't be written in a second is dropped.
+- Standard output gets a line when the worker is listening, and one for each new table. A line that
+  can't be written in a second is dropped, so while it's unread each table takes a second longer.
+- If standard error is a closed pipe or is on a full disk, it counts as unread, and is tried each second.
 - Only one worker at a time can publish in a folder.

@@ -28,6 +28,14 @@ If more than ten minutes fall due at once after the last one with traffic, as wh
 clock leaps forward or it was paused, they get no tables, and the log says how many. A table that
 was published while the clock was wrong stays, and keeps the true one out.
 
+The worker goes on whether or not standard error is read. Up to 10,000 lines wait for a reader, and
+any more are dropped, with a line in their place that says how many. On stopping, it writes the rest
+for as long as they're being read, and gives them up once one has waited five seconds.
+
+These lines can still wait for a reader: the reason for a failed start, and the runtime's own
+messages, such as a crash's. So can every line if standard error is a file on a disk that hangs, or
+if the system won't give the worker a second descriptor for it.
+
 ## The wiring map
 [demo/wiring.txt](demo/wiring.txt) is an example. A name has to be declared before it's linked.
 
@@ -90,6 +98,8 @@ it makes the pause between two datagrams longer than that.
   the minutes that are due have closed, every minute that's still to come is open. A minute that's
   due gets a table just if it fell due in the last ten minutes, or it or a later one has traffic.
 - **Saving.** What's saved is a closed minute's whole table, by a call that never replaces a file.
+- **The log.** Every line that a running worker logs goes to a backlog, which never holds more than
+  10,001 entries. That writing it out holds up nothing else is only tested.
 
 **Where the proofs stop:**
 - They take a switch at its word. If it leaves traffic out, has the wrong time with no jump to show

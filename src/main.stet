@@ -1,9 +1,12 @@
 // traffic --wiring FILE --listen HOST:PORT --out FOLDER [--wait DURATION]
 import cli
+import error
 import io
 import net
 import sockets
+import unix { Stderr }
 import ./collector { Wait }
+import ./logs { Backlog, Unwritten }
 import ./publisher
 import ./wiring
 import ./witnesses
@@ -32,14 +35,21 @@ claim never uses files except [io.save_new, io.sync_parent, io.make_folders, io.
 claim never uses io.save_new except [publisher.publish]
 
 // The tasks share a core, so a line that nobody reads would stop them all. That's why `Log` isn't
-// in this list.
+// in this list: every line, even a library's, has to go to the backlog.
 fn serve(options: Options) -> u8
-    uses files, network, tasks, Clock, Random, Timer, Datagrams.set_option, Stdout {
+    uses files, network, tasks, Clock, Random, Timer, Datagrams.set_option, Exec.standard_stream,
+      Log.implement, Stderr, Stdout {
+  claim never uses Stderr except [logs.write]
   claim never uses Console except [io.write_stdout]
   claim never uses Stdout except [io.write_stdout]
 
+  with Log, Unwritten = Backlog.new() { logs.write_during(() => start_and_run(options)) }
+}
+
+// Fails if the worker can't start.
+fn start_and_run(options: Options) -> u8 {
   map = wiring.parse(io.read_text(options.wiring.path())) catch wiring.BadLine(e) {
-    return io.report(2, "traffic: {options.wiring}: {e}")
+    fail error.other("{options.wiring}: {e}")
   }
 
   all = witnesses.find(map)
@@ -53,7 +63,7 @@ fn serve(options: Options) -> u8
 
   // Two workers would each hear only some of the switches, and race to publish.
   _lock = io.lock("{folder}/", 0s) catch io.Error { reason: :busy, .. } {
-    return io.report(2, "traffic: another worker is publishing in {options.out}")
+    fail error.other("another worker is publishing in {options.out}")
   }
 
   socket = net.listen_udp(options.listen.host, options.listen.port)
@@ -61,7 +71,7 @@ fn serve(options: Options) -> u8
     Log.line("couldn't enlarge the socket's buffer, so bursts may be lost")
   }
 
-  Console.print("listening on {options.listen}")
+  publisher.announce("listening on {options.listen}")
   worker.run(socket, map, all, options.wait, folder) catch e { return io.report(1, "traffic: {e}") }
 
   0

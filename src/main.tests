@@ -1,7 +1,7 @@
 // These tests run the real main on a simulated network, disk and clock, which starts at 09:00.
 import server/scenarios {
   CommandResult, DiskFault, HostProcess, move_clock, power_loss, read_file, run_command,
-  set_disk_fault, start_command, udp_connect_to, wait, write_bytes,
+  set_disk_fault, start_command, udp_connect_to, wait, write_bytes, write_file,
 }
 import tasks
 import ./senders { Order, Record, Sender, layout_body, two_racks, two_switches }
@@ -117,6 +117,23 @@ test "it refuses to start with a bad map, or beside another worker" {
     _ = start_worker()
     expect run_command(arguments) == refusal("another worker is publishing in out")
     expect run_command(arguments.replace("out out", "out other")).exit_code == 2
+  })
+}
+
+test "a failed start gives its reason, after any line that came before" {
+  with_files(() => {
+    write_file("twice", "{two_switches}\nrack c 10.0.1.0/24\n")
+    write_file("unlinked", "{two_switches}\nrack c 10.0.3.0/24\n")
+    write_file("taken", "a file\n")
+    (options, reason) = each(
+      ("--wiring twice --out tables", "already"),
+      ("--wiring absent.txt --out tables", "absent.txt"),
+      ("--wiring pair --out tables --wait 25h", "--wait"),
+      ("--wiring unlinked --out taken/tables", "sees all of: 5\ntraffic: \"taken"),
+    )
+
+    failed = run_command("{options} --listen 127.0.0.1:8090")
+    expect failed.exit_code == 2 and failed.stdout == "" and failed.stderr.contains(reason)
   })
 }
 

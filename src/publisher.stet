@@ -50,7 +50,12 @@ pub fn publish(folder: Path, closed: ClosedMinute, map: Wiring, witnesses: Witne
       continue
     }
 
-    if is_new { announce(name) } else { Log.line("kept {name}, which was already there") }
+    if is_new {
+      announce("published {name}")
+    } else {
+      Log.line("kept {name}, which was already there")
+    }
+
     return :published
   }
 }
@@ -69,6 +74,6 @@ fn save(folder: Path, name: Str, csv: Str) -> Bool {
 }
 
 // A line that nobody reads is dropped. That isn't logged, since the log may be the same full pipe.
-fn announce(name: Str) {
-  tasks.uncanceled(max_print_time, () => io.write_stdout("published {name}\n")) catch _ {}
+pub fn announce(line: Str) {
+  tasks.uncanceled(max_print_time, () => io.write_stdout("{line}\n")) catch _ {}
 }

@@ -1,0 +1,39 @@
+#!/usr/bin/env python3
+"""Stops the built program with a day's lines to log, more than a pipe holds, for a slow reader."""
+import concurrent.futures
+import os
+import pathlib
+import time
+
+from harness import DEMO, fill, worker
+
+
+def read_slowly(descriptor):
+    chunks = []
+    while chunk := os.read(descriptor, 8192):
+        chunks.append(chunk)
+        time.sleep(0.4)
+    return b"".join(chunks).decode()
+
+
+# Every table is already there, so each gets a line. The last ones are in case this takes a while.
+now = int(time.time())
+names = [time.strftime("%Y-%m-%dT%H%MZ.csv", time.gmtime(now + minute * 60)) for minute in range(-1440, 5)]
+pathlib.Path("tables").mkdir()
+for name in names:
+    pathlib.Path("tables", name).touch()
+
+reader, log = os.pipe()
+fill(log)
+with concurrent.futures.ThreadPoolExecutor() as pool:
+    text = pool.submit(read_slowly, reader)
+    try:
+        with worker(DEMO / "wiring.txt", "24h", stderr=log):
+            pass
+    finally:
+        os.close(log)
+
+lines = text.result().strip().splitlines()
+expected = [f"kept {name}, which was already there" for name in names]
+first = expected.index(lines[0])
+assert len(lines) >= 1441 and lines == expected[first : first + len(lines)], lines[-3:]
