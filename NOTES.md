@@ -1,32 +1,10 @@
 # Notes
 
 ## Open questions
-SPEC.md is a brief, so these were decided without the owner.
-
-- **May several switches' counts be added up for one path?** Not here. A witness has to see all of a
-  path's traffic, so one of several parallel spines is never a witness. If no one switch sees it
-  all, as between two racks that each have two uplinks, the path is marked and has no figure.
-- **Should a table be corrected when reports come after it?** Not here. Readers can rely on a table
-  never changing, and the bytes that came too late are logged.
-- **Is the management network trusted?** It's assumed to be. Reports aren't signed, so whoever can
-  reach the port can speak for a switch. They can also slow the worker: 60,000 datagrams that each
-  name a new run keep it busy for 15 seconds.
-- **Do the switches' clocks agree?** They're assumed to. A switch's own clock says which minute its
-  traffic belongs to. One that steps back has both runs' bytes in a minute, so a `partial` figure can
-  be too large. It could be withheld.
-- **Should a switch that restarted without saying so be trusted again?** Not until it begins a new
-  run, or the worker restarts, since its datagrams from before and after can't be told apart. Other
-  witnesses stand in. One datagram with a wrong number has the same effect. Such a restart is only
-  noticed once two datagrams that disagree have arrived, and until then the old layout is used.
-- **Does a damaged layout give its id a second meaning?** Not here. It leaves a gap as any damaged
-  datagram does, and a sound layout with that id is still used, whether it came before or after. If
-  the meaning did change, later minutes can be wrong and `complete`. But if damage counted as a
-  dispute, one garbled datagram would make the id unusable until the switch restarts.
-- **Should a switch's `lag` be checked against its records?** Not here. If it's too short, a minute
-  can be `complete` with a record missing. A record from a time that the switch had already called
-  reported could make it `inconsistent`, at the cost of its figures for those minutes.
-- **Should datagrams have a checksum of their own?** Not here, since UDP has one. Of two copies the
-  first is used, so one that was cut between records gives a short figure that's `complete`.
+- **Should a run that's dated long ago be remembered, in case its clock is about to be stepped?** Not
+  here. When a minute closes, a run with no time in it or later is forgotten, if the switch has
+  another with later times. That can happen to a switch that reboots into 1970 while the worker is
+  running. Its jump is then marked `lost` or `undecoded`, and its records wait for its next layout.
 
 ## Rules that must always hold
 1. Traffic that several switches saw is counted from only one of them in any given minute.
@@ -49,9 +27,6 @@ SPEC.md is a brief, so these were decided without the owner.
 - A datagram that's dated more than 10 seconds ahead of the worker's clock is refused.
 - A jump spoils each minute that begins before its later end, and ends after its earlier one. The
   run's layouts stay good, and its count can still be a `partial` figure.
-- When a minute closes, a run that has sent nothing since it began is forgotten, if the switch has
-  another with later times. That can happen to a switch that reboots into 1970, before it steps its
-  clock. Its jump is then marked `lost` or `undecoded`, and its records wait for its next layout.
 - Up to 50,000 undecoded datagrams are parked for each run of a switch, and any more count as lost.
   One is given up once the minute in which it was sent is closed.
 - If a run gives a layout's id two meanings, that id is unusable until the switch restarts. The
@@ -72,3 +47,20 @@ SPEC.md is a brief, so these were decided without the owner.
   can't be written in a second is dropped, so while it's unread each table takes a second longer.
 - If standard error is a closed pipe or is on a full disk, it counts as unread, and is tried each second.
 - Only one worker at a time can publish in a folder.
+
+The owner has decided these:
+- **One witness sees all of a path.** Switches' counts are never added up, so one of several parallel
+  spines is never a witness. A path that no one switch sees all of is marked, and has no figure.
+- **Tables are never corrected.** The bytes that came too late are logged.
+- **The network is trusted.** Reports aren't signed, so whoever can reach the port can speak for a
+  switch, or slow the worker: 60,000 datagrams that each name a new run keep it busy for 15 seconds.
+- **A hidden restart disables its run,** until the switch begins a new one or the worker restarts. One
+  datagram with a wrong number has the same effect. Such a restart is only noticed once two datagrams
+  that disagree have arrived, and until then the old layout is used.
+- **A damaged layout is no second meaning.** It leaves a gap as any damaged datagram does, and a sound
+  layout with that id is still used. If the meaning did change, later minutes can be wrong and
+  `complete`.
+- **`lag` isn't checked.** If it's too short, a minute can be `complete` with a record missing.
+- **Datagrams have no checksum of their own.** Of two copies the first is used, so one that was cut
+  between records gives a short figure that's `complete`.
+- **A switch's own clock says which minute its traffic belongs to,** even if it's been set back.

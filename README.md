@@ -58,6 +58,9 @@ The columns are `from,to,bytes,status,witness,gaps`, and every ordered pair of r
 | `partial` | None did. This is the largest of their counts, and may be short |
 | `missing` | None did, and none reported traffic that can be used, so `bytes` is empty |
 
+A `partial` figure can also be too large, if its switch set its clock back and so reported the same
+minute twice.
+
 `gaps` says what was wrong with each witness that fell short, as in `top-web:silent`, or is
 `no_witness` if no one switch sees all of the path.
 
