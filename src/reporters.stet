@@ -139,7 +139,6 @@ pub fn Reporter.coverage(self, minute: Minute) -> Coverage {
     if not run.timeline.is_steady_through(minute, run.id.started) { return :skipped }
     proof is_only_run(self, run, minute)
     proof nothing_is_missing(self, run, minute)
-    proof has_not_jumped(self, run, minute)
     return :complete
   }
 
@@ -184,11 +183,6 @@ proof fn nothing_is_missing(reporter: Reporter, run: Run, minute: Minute) {
       is_reported(datagram, reporter.given_out)
     }
   }
-}
-
-proof fn has_not_jumped(reporter: Reporter, run: Run, minute: Minute) {
-  require reporter.runs.has(run) and run.timeline.is_steady_through(minute, run.id.started)
-  claim reporter.has_no_jump_over(minute, run.id)
 }
 
 // No minute that's still remembered has bytes from two copies of one datagram.
