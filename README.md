@@ -89,7 +89,7 @@ it makes the pause between two datagrams longer than that.
 - **No hidden gap.** A switch only has the whole minute if one run began by its start, no other is
   known to overlap it, and no record of it can still be lost, undecoded or on its way.
 - **No skipped time.** Nor does it have the whole minute if that run has a jump over any of it,
-  whichever of its datagrams arrived, and in whatever order.
+  whichever of its datagrams arrived, and in whatever order, so long as its times never go back.
 - **Exact splitting.** A record's shares add up to its bytes, and each is within a byte of its
   minute's exact part. The shares of closed minutes are set aside as late, and never moved.
 - **No stale layout.** Records are only decoded by a layout from the same run of the same switch, as
@@ -99,7 +99,8 @@ it makes the pause between two datagrams longer than that.
   figure for any open minute that the run had reported by then.
 - **The worker's clock.** Whatever it does, no count is dropped before its minute closes, and once
   the minutes that are due have closed, every minute that's still to come is open. A minute that's
-  due gets a table just if it fell due in the last ten minutes, or it or a later one has traffic.
+  due is passed over just if it fell due ten minutes ago or more, and neither it nor a later one
+  has traffic.
 - **Saving.** What's saved is a closed minute's whole table, by a call that never replaces a file.
 - **The log.** Every line that a running worker logs goes to a backlog, which never holds more than
   10,001 entries. That writing it out holds up nothing else is only tested.
@@ -121,11 +122,12 @@ it makes the pause between two datagrams longer than that.
 
 **Only tested:** reading the wiring map, looking up racks and switches, finding the witnesses,
 accepting every valid header, reading a layout, reading and scaling a record's fields, when a minute
-closes, that old datagrams are forgotten, the log, that collecting goes on while the disk fails or
-hangs, that stopping saves every open minute, and that nobody sees half a table after a crash or a
-full disk. One test plays random traffic past switches that lose, repeat, reorder and restart, and
-compares the tables with the truth. Another runs 1,000 racks and two million records through the
-built program, which took under 400 MB when that was measured by hand.
+closes, that old datagrams are forgotten, what the log says and that none of it is lost while it's
+read, that collecting goes on while the disk fails or hangs, that stopping saves every open minute,
+and that nobody sees half a table after a crash or a full disk. One test plays random traffic past
+switches that lose, repeat, reorder and restart, and compares the tables with the truth. Another
+runs 1,000 racks and two million records through the built program, which took under 400 MB when
+that was measured by hand.
 
 **Checked at run time:** indexes and sums that aren't proved safe, such as a switch's place in the
 map. One that failed would stop the worker.
