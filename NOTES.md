@@ -1,13 +1,11 @@
 # Notes
 
 ## Open questions
-- **Should a run that's dated long ago be remembered, in case its clock is about to be stepped?** Not
-  here. When a minute closes, a run with no time in it or later is forgotten, if the switch has
-  another with later times. That can happen to a switch that reboots into 1970 while the worker is
-  running. Its jump is then marked `lost` or `undecoded`, and its records wait for its next layout.
+None.
 
 ## Rules that must always hold
-1. Traffic that several switches saw is counted from only one of them in any given minute.
+1. Traffic on the shortest routes is counted once in any given minute, however many switches saw it.
+   Each figure comes from one witness, and every such route passes exactly one of its members.
 2. A report that arrives twice is counted once.
 3. Splitting a record across minutes preserves its bytes exactly.
 4. A layout from before a switch restarted is never used to decode later records.
@@ -18,11 +16,15 @@
    minute.
 8. No counted traffic is dropped because the worker's clock leapt.
 9. Tables keep coming when nobody reads the log.
+10. No group's figure is `complete` or `substituted` unless every member had the whole minute.
+11. Groups change no row for which a single switch has the whole minute.
 
 ## Other rules that a user would notice
-- Traffic is assumed to follow the shortest routes in the wiring map. The map is read only at startup.
+- The wiring map is read only at startup.
+- If any paths have no route, the worker logs `paths with no route: N` as it starts.
 - A record with an address that's in no rack is left out, and logged.
-- The log counts late bytes once for each witness that reported them.
+- The log counts late bytes once for each switch that reported them, if it's in one of the path's
+  witnesses.
 - A record's bytes are spread evenly over its time. What rounding leaves over goes to later minutes.
 - A datagram that's dated more than 10 seconds ahead of the worker's clock is refused.
 - A jump spoils each minute that begins before its later end, and ends after its earlier one. The
@@ -49,8 +51,13 @@
 - Only one worker at a time can publish in a folder.
 
 The owner has decided these:
-- **One witness sees all of a path.** Switches' counts are never added up, so one of several parallel
-  spines is never a witness. A path that no one switch sees all of is marked, and has no figure.
+- **A group's counts are added up.** The switches on a path's shortest routes at one distance from
+  the sender are a witness together. Single switches are preferred, then groups with no link between
+  members, then the rest. Traffic that strays from those routes can be missed or counted twice.
+- **A run that's dated long ago needn't be remembered.** When a minute closes, a run with no time in
+  it or later is forgotten, if the switch has another with later times. That can happen to a switch
+  that reboots into 1970 while the worker is running. Its jump is then marked `lost` or `undecoded`,
+  and its records wait for its next layout.
 - **Tables are never corrected.** The bytes that came too late are logged.
 - **The network is trusted.** Reports aren't signed, so whoever can reach the port can speak for a
   switch, or slow the worker: 60,000 datagrams that each name a new run keep it busy for 15 seconds.
