@@ -45,8 +45,14 @@ if the system won't give the worker a second descriptor for it.
 | `rack NAME SUBNET...` | A rack and its IPv4 or IPv6 subnets. The narrowest match wins |
 | `link NAME NAME...` | Links from the first name to each of the others |
 
-A path's *witnesses* are the switches on every shortest route between its racks. The one nearest to
-the sender is preferred.
+Take the switches on a path's shortest routes that are at one distance from the sender. Every such
+route passes just one of them, so together they're a *witness*. Two or more are a *group*, whose count
+is the sum of its members' counts for that path.
+
+Single switches are preferred. Next come groups with no link between any two members, and last the
+other groups, since a detour over such a link is seen twice. Within each kind, the nearest to the
+sender comes first. **Traffic that strays from the shortest routes can be missed or counted twice,**
+even in a `complete` row.
 
 ## The tables
 The columns are `from,to,bytes,status,witness,gaps`, and every ordered pair of racks has a row.
@@ -55,14 +61,19 @@ The columns are `from,to,bytes,status,witness,gaps`, and every ordered pair of r
 |-|-|
 | `complete` | The preferred witness reported the whole minute |
 | `substituted` | It didn't, so the figure is from the next witness that did |
-| `partial` | None did. This is the largest of their counts, and may be short |
+| `partial` | None did. This is the largest count of any one, and may be short. The preferred one wins a tie |
 | `missing` | None did, and none reported traffic that can be used, so `bytes` is empty |
 
-A `partial` figure can also be too large, if its switch set its clock back and so reported the same
+A group has the whole minute only if every member has, even one with no traffic on that path. An
+`inconsistent` member adds nothing to a `partial` figure, but the others still count. `witness` shows
+a group's members in the order of their `switch` lines, as in `s1+s2`.
+
+A `partial` figure can also be too large, if a switch set its clock back and so reported the same
 minute twice.
 
-`gaps` says what was wrong with each witness that fell short, as in `top-web:silent`, or is
-`no_witness` if no one switch sees all of the path.
+`gaps` says what was wrong with each witness before the first whole one, or with all if none is whole,
+as in `top-web:silent`. For a group it lists each member that fell short, unless every member has the
+same gap, which is then written once, as in `s1+s2:silent`. It's `no_witness` if the path has no route.
 
 | Gap | Meaning |
 |-|-|

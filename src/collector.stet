@@ -55,10 +55,10 @@ spec fn bytes_along(path: RackPath, minute: Int, flows: [Flow], map: Wiring) -> 
   })
 }
 
-// All that a witness has reported of one path in one minute.
+// All that a member of a witness has reported of one path in one minute.
 spec fn Collector.due_to(self, minute: Int, view: View) -> Int {
   reporter = @reporters.get(Int(view.switch)) else return 0
-  if not @witnesses.listed_for(view.path).has(view.switch) { return 0 }
+  if not @witnesses.has_member(view.path, view.switch) { return 0 }
   reporter.given_out.sum(report => bytes_along(view.path, minute, report.flows, @map))
 }
 
@@ -104,7 +104,7 @@ pub fn Collector.receive(edit self, bytes: [u8], now: Millis) {
   for index, report in reports {
     invariant every minute: Minute, view: View {
       if minute >= @tallies.first_open {
-        is_counted = view.switch == switch and @witnesses.listed_for(view.path).has(switch)
+        is_counted = view.switch == switch and @witnesses.has_member(view.path, switch)
         gain = if is_counted {
           reports[..index].sum(each => bytes_along(view.path, minute, each.flows, @map))
         } else {
@@ -131,7 +131,7 @@ fn count(
   claim tallies.first_open == old tallies.first_open
   claim every minute: Minute, view: View {
     if minute >= tallies.first_open {
-      is_counted = view.switch == switch and all.listed_for(view.path).has(switch)
+      is_counted = view.switch == switch and all.has_member(view.path, switch)
       gain = if is_counted { bytes_along(view.path, minute, flows, map) } else { 0 }
       tallies.bytes_in(minute, view) == (old tallies).bytes_in(minute, view) + gain
     }
@@ -144,7 +144,7 @@ fn count(
     }
 
     path = RackPath { from, to }
-    if all.of(path).has(switch) {
+    if all.of(path).any(witness => witness.members.has(switch)) {
       left_out.late_bytes += tallies.add(View { path, switch }, flow.volume)
     }
   }

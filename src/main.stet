@@ -53,10 +53,8 @@ fn start_and_run(options: Options) -> u8 {
   }
 
   all = witnesses.find(map)
-  unwatched = all.count_paths_with_none()
-  if unwatched > 0 {
-    Log.line("paths that no one switch sees all of: {unwatched}")
-  }
+  unrouted = all.count_paths_with_none()
+  if unrouted > 0 { Log.line("paths with no route: {unrouted}") }
 
   folder = options.out.path()
   io.make_folders(folder)

@@ -4,7 +4,7 @@ import server/scenarios {
   set_disk_fault, start_command, udp_connect_to, wait, write_bytes, write_file,
 }
 import tasks
-import ./senders { Order, Record, Sender, layout_body, two_racks, two_switches }
+import ./senders { Order, Record, Sender, layout_body, two_racks, two_switches, two_tops }
 
 with scenarios
 
@@ -68,6 +68,99 @@ test "switches report at the same time, and each one that dies is replaced by th
   })
 }
 
+// What a switch does in the minute from 09:00.
+type Conduct = reports(u64) | idle | silent | loses_one | contradicts_itself
+
+fn play_minute(id: u32, usual_bytes: u64, conduct: Conduct) {
+  if conduct is :silent { return }
+  var switch = Sender { id, started: nine_o_clock }
+  end = nine_o_clock + 60_000
+  bytes = if conduct is :reports(count) { count } else { usual_bytes }
+  record = Record { from: 1, to: 2, bytes, start: nine_o_clock, end }
+
+  wait_until(60)
+  send(switch, switch.layout(end, lag: 60_000))
+  if conduct is :loses_one { _ = switch.records(end, [record], lag: 60_000) }
+  send(switch, if conduct is :idle { switch.heartbeat(end) } else { switch.records(end, [record]) })
+  if conduct is :contradicts_itself { send(switch, switch.layout(end, sampling_rate: 100)) }
+}
+
+// The switches of `two_tops`, in order of id. The sums differ a little, as sampled counts do.
+const usual_reports: [(Str, u64); 6] = [
+  ("a1", 4000),
+  ("a2", 2000),
+  ("b1", 1200),
+  ("b2", 5000),
+  ("s1", 3100),
+  ("s2", 3000),
+]
+
+// The six switches report at the same time. Those that aren't listed have the whole minute.
+fn row_when(unusual: [(Str, Conduct)], map: Str = two_tops) -> Text {
+  write_file("map", map)
+  _ = start_worker()
+  _ = tasks.map([0, 1, 2, 3, 4, 5], index => {
+    (name, bytes) = usual_reports[index]
+    conduct = unusual.first_where(each => each.0 == name)?.1 else :reports(bytes)
+    play_minute(u32(index + 1), bytes, conduct)
+  })
+
+  wait_until(92)
+  a_to_b("0900") else "no table"
+}
+
+test "the first group whose members all have the whole minute gives the figure" {
+  (unusual, row): (List<(Str, Conduct)>, Str) = each(
+    ([], "a,b,6000,complete,a1+a2,"),
+    ([("a2", :idle)], "a,b,4000,complete,a1+a2,"),
+    ([("a2", :silent)], "a,b,6100,substituted,s1+s2,a2:silent"),
+    ([("a2", :silent), ("a1", :loses_one)], "a,b,6100,substituted,s1+s2,a1:lost a2:silent"),
+    (
+      [("a2", :silent), ("s1", :silent), ("s2", :silent)],
+      "a,b,6200,substituted,b1+b2,a2:silent s1+s2:silent",
+    ),
+  )
+
+  with_files(() => { expect row_when(unusual) == row })
+}
+
+test "the spines are preferred to two top switches that are linked" {
+  with_files(() => {
+    expect row_when([], "{two_tops}\nlink a1 a2") == "a,b,6100,complete,s1+s2,"
+  })
+}
+
+test "with no whole group, the largest sum is marked as partial" {
+  (unusual, row): (List<(Str, Conduct)>, Str) = each(
+    ([("b1", :silent)], "a,b,5000,partial,b1+b2,a2:silent s1:silent b1:silent"),
+    (
+      [("b1", :silent), ("b2", :reports(4000))],
+      "a,b,4000,partial,a1+a2,a2:silent s1:silent b1:silent",
+    ),
+    ([("b1", :contradicts_itself)], "a,b,5000,partial,b1+b2,a2:silent s1:silent b1:inconsistent"),
+    ([("b2", :contradicts_itself)], "a,b,4000,partial,a1+a2,a2:silent s1:silent b2:inconsistent"),
+    (
+      [("a1", :silent), ("s2", :silent), ("b1", :silent), ("b2", :silent)],
+      "a,b,,missing,,a1+a2:silent s1+s2:silent b1+b2:silent",
+    ),
+  )
+
+  with_files(() => {
+    expect row_when(unusual + [("a2", :silent), ("s1", :silent)]) == row
+  })
+}
+
+test "when each rack has one top switch, the spines only stand in after both" {
+  map = two_tops.replace("link a a1 a2", "link a a1").replace("link b b1 b2", "link b b1")
+  (a1, b1, row): (Conduct, Conduct, Str) = each(
+    (:reports(6000), :reports(6200), "a,b,6000,complete,a1,"),
+    (:silent, :reports(6200), "a,b,6200,substituted,b1,a1:silent"),
+    (:silent, :silent, "a,b,6100,substituted,s1+s2,a1:silent b1:silent"),
+  )
+
+  with_files(() => { expect row_when([("a1", a1), ("b1", b1)], map) == row })
+}
+
 test "a datagram that's refused is logged, and the worker carries on" {
   with_files(() => {
     process = start_worker()
@@ -129,7 +222,7 @@ test "a failed start gives its reason, after any line that came before" {
       ("--wiring twice --out tables", "already"),
       ("--wiring absent.txt --out tables", "absent.txt"),
       ("--wiring pair --out tables --wait 25h", "--wait"),
-      ("--wiring unlinked --out taken/tables", "sees all of: 5\ntraffic: \"taken"),
+      ("--wiring unlinked --out taken/tables", "paths with no route: 5\ntraffic: \"taken"),
     )
 
     failed = run_command("{options} --listen 127.0.0.1:8090")

@@ -83,3 +83,19 @@ pub const two_switches = """
   link b tb
   link ta tb
   """
+
+// The same racks, each with two top switches, under two spines.
+pub const two_tops = """
+  switch a1 1
+  switch a2 2
+  switch b1 3
+  switch b2 4
+  switch s1 5
+  switch s2 6
+  rack a 10.0.1.0/24
+  rack b 10.0.2.0/24
+  link a a1 a2
+  link b b1 b2
+  link s1 a1 a2 b1 b2
+  link s2 a1 a2 b1 b2
+  """

@@ -3,7 +3,7 @@ import ./minutes { Minute }
 import ./reporters { Coverage }
 import ./tallies { Tally, View }
 import ./wiring { Rack, Switch, Wiring }
-import ./witnesses { RackPath, Witnesses }
+import ./witnesses { RackPath, Witness, Witnesses }
 
 // All that's known of a minute once its reports are no longer awaited.
 pub data ClosedMinute {
@@ -17,54 +17,64 @@ type Status =
   | substituted  // It didn't, but another witness did.
   | partial      // None did, so the figure may be short.
 
-data Figure { status: Status, witness: Switch, bytes: i128 }
+data Figure { status: Status, witness: read Witness, bytes: i128 }
 
-fn ClosedMinute.is_whole(self, switch: Switch) -> Bool { @coverage[Int(switch)] is :complete }
+fn ClosedMinute.is_whole(self, witness: Witness) -> Bool {
+  witness.members.all(switch => @coverage[Int(switch)] is :complete)
+}
 
 // A switch that contradicted itself may have been misread, so its count isn't even a lower bound.
-fn ClosedMinute.seen_by(self, switch: Switch, path: RackPath) -> i128 {
-  if @coverage[Int(switch)] is :inconsistent { return 0 }
-  @tally.bytes_in(View { path, switch })
+fn ClosedMinute.seen_by(self, witness: Witness, path: RackPath) -> i128 {
+  witness.members.sum(switch => {
+    if @coverage[Int(switch)] is :inconsistent { 0 } else { @tally.bytes_in(View { path, switch }) }
+  })
 }
 
 // Returns none if nothing is known of the path. `candidates` are its witnesses, best first.
-fn ClosedMinute.figure_for(self, path: RackPath, candidates: [Switch]) -> Figure? {
-  // A figure is the count of just one of the path's witnesses, the one that it names.
+fn ClosedMinute.figure_for(self, path: RackPath, candidates: [Frozen<Witness>]) -> Figure? {
+  // A figure is the count of just one of the path's witnesses, the one that it names. A count that
+  // may have been misread is never part of it.
   claim if result is some(figure) {
-    candidates.has(figure.witness)
-      and figure.bytes == @tally.bytes_in(View { path, switch: figure.witness })
+    candidates.any(witness => witness.value == figure.witness)
+      and figure.bytes
+        == figure.witness.members
+          .filter(switch => @verdict_on(switch) is not :inconsistent)
+          .sum(switch => @tally.bytes_in(View { path, switch }))
   }
 
-  // It's marked as partial exactly when that witness's minute isn't whole.
+  // It's marked as partial exactly when some member's minute isn't whole.
   claim if result is some(figure) {
-    (figure.status is :partial) == (@coverage[Int(figure.witness)] is not :complete)
+    (figure.status is :partial)
+      == any switch in figure.witness.members { @verdict_on(switch) is not :complete }
   }
 
   // If any witness has the whole minute, the first that does is used.
-  claim if candidates.find_where(switch => @is_whole(switch)) is some(at) {
+  claim if candidates.find_where(witness => @is_whole(witness)) is some(at) {
     result is some(figure)
-      and figure.witness == candidates[at]
+      and figure.witness == candidates[at].value
       and (figure.status is :complete) == (at == 0)
   }
 
-  // A count that may have been misread is never published.
-  claim if result is some(figure) { @coverage[Int(figure.witness)] is not :inconsistent }
+  // A witness whose every count may have been misread is never named.
+  claim if result is some(figure) {
+    any switch in figure.witness.members { @verdict_on(switch) is not :inconsistent }
+  }
 
   // A gap never hides traffic that any other witness did report.
-  claim every switch in candidates {
+  claim every witness in candidates {
     match result {
-      none => @seen_by(switch, path) <= 0
-      some(figure) => figure.status is not :partial or @seen_by(switch, path) <= figure.bytes
+      none => @seen_by(witness, path) <= 0
+      some(figure) => figure.status is not :partial or @seen_by(witness, path) <= figure.bytes
     }
   }
 
-  if candidates.find_where(switch => @is_whole(switch)) is some(at) {
+  if candidates.find_where(witness => @is_whole(witness)) is some(at) {
     status: Status = if at == 0 { :complete } else { :substituted }
     return Figure { status, witness: candidates[at], bytes: @seen_by(candidates[at], path) }
   }
 
   // Each count is short, and they may overlap, so the largest is the most that can be said.
-  witness = try candidates.max_by(switch => @seen_by(switch, path))
+  witness = try candidates.max_by(each => @seen_by(each, path))
   bytes = @seen_by(witness, path)
   if bytes > 0 { Figure { status: :partial, witness, bytes } } else { none }
 }
@@ -91,22 +101,37 @@ pub fn ClosedMinute.to_csv(self, map: Wiring, all: Witnesses) -> Text {
   csv
 }
 
-fn ClosedMinute.row(self, map: Wiring, path: RackPath, candidates: [Switch]) -> Text {
+fn ClosedMinute.row(self, map: Wiring, path: RackPath, candidates: [Frozen<Witness>]) -> Text {
   claim result.bytes == @expected_row(map, path, candidates)
 
   (from, to) = (map.rack_names[Int(path.from)], map.rack_names[Int(path.to)])
   gaps = @gaps(map, candidates)
   figure = @figure_for(path, candidates) else return "{from},{to},,missing,,{gaps}\n"
-  "{from},{to},{figure.bytes},{figure.status.name},{map.name_of(figure.witness)},{gaps}\n"
+  witness = map.name_of_all(figure.witness.members)
+  "{from},{to},{figure.bytes},{figure.status.name},{witness},{gaps}\n"
 }
 
 // Says what was wrong with each witness that comes before the first whole one.
-fn ClosedMinute.gaps(self, map: Wiring, candidates: [Switch]) -> Text {
+fn ClosedMinute.gaps(self, map: Wiring, candidates: [Frozen<Witness>]) -> Text {
   claim result.bytes == @expected_gaps(map, candidates)
 
   if candidates.is_empty() { return "no_witness" }
-  count = candidates.find_where(switch => @is_whole(switch)) else candidates.size
-  candidates[..count].map(switch => "{map.name_of(switch)}:{@coverage[Int(switch)].name}").join(" ")
+  count = candidates.find_where(witness => @is_whole(witness)) else candidates.size
+  candidates[..count].map(witness => @gaps_of(map, witness)).join(" ")
+}
+
+fn ClosedMinute.gaps_of(self, map: Wiring, witness: Witness) -> Text {
+  claim result.bytes == @expected_gaps_of(map, witness)
+
+  first = @coverage[Int(witness.members[0])]
+  if witness.members.all(switch => @coverage[Int(switch)] == first) {
+    return "{map.name_of_all(witness.members)}:{first.name}"
+  }
+
+  witness.members
+    .filter(switch => @coverage[Int(switch)] is not :complete)
+    .map(switch => "{map.name_of(switch)}:{@coverage[Int(switch)].name}")
+    .join(" ")
 }
 
 // The rest of this file is the table as README.md describes it, for the claims above. It mustn't
@@ -132,7 +157,12 @@ spec fn ClosedMinute.expected_rows(
   })
 }
 
-spec fn ClosedMinute.expected_row(self, map: Wiring, path: RackPath, candidates: [Switch]) -> [u8] {
+spec fn ClosedMinute.expected_row(
+  self,
+  map: Wiring,
+  path: RackPath,
+  candidates: [Frozen<Witness>],
+) -> [u8] {
   name_at(map.rack_names, Int(path.from))
     + [',']
     + name_at(map.rack_names, Int(path.to))
@@ -148,29 +178,37 @@ spec fn ClosedMinute.expected_figure(
   self,
   map: Wiring,
   path: RackPath,
-  candidates: [Switch],
+  candidates: [Frozen<Witness>],
 ) -> [u8] {
-  if candidates.find_where(switch => @verdict_on(switch) is :complete) is some(at) {
+  if candidates.find_where(witness => @has_no_gap(witness)) is some(at) {
     status = if at == 0 { ",complete,".bytes } else { ",substituted,".bytes }
     return signed_decimal(@usable_count(path, candidates[at]))
       + status
-      + name_at(map.switch_names, Int(candidates[at]))
+      + expected_name(map, candidates[at])
   }
 
-  if candidates.max_by(switch => @usable_count(path, switch)) is some(best)
+  if candidates.max_by(witness => @usable_count(path, witness)) is some(best)
       and @usable_count(path, best) > 0 {
-    return signed_decimal(@usable_count(path, best))
-      + ",partial,".bytes
-      + name_at(map.switch_names, Int(best))
+    return signed_decimal(@usable_count(path, best)) + ",partial,".bytes + expected_name(map, best)
   }
 
   ",missing,".bytes
 }
 
-spec fn ClosedMinute.expected_gaps(self, map: Wiring, candidates: [Switch]) -> [u8] {
+spec fn ClosedMinute.expected_gaps(self, map: Wiring, candidates: [Frozen<Witness>]) -> [u8] {
   if candidates.size == 0 { return "no_witness".bytes }
-  count = candidates.find_where(switch => @verdict_on(switch) is :complete) else candidates.size
-  candidates[..count]
+  count = candidates.find_where(witness => @has_no_gap(witness)) else candidates.size
+  candidates[..count].map(witness => @expected_gaps_of(map, witness)).join([' '])
+}
+
+spec fn ClosedMinute.expected_gaps_of(self, map: Wiring, witness: Witness) -> [u8] {
+  first = @verdict_on(witness.members[0])
+  if witness.members.all(switch => @verdict_on(switch) == first) {
+    return expected_name(map, witness) + [':'] + first.name.bytes
+  }
+
+  witness.members
+    .filter(switch => @verdict_on(switch) is not :complete)
     .map(switch => name_at(map.switch_names, Int(switch)) + [':'] + @verdict_on(switch).name.bytes)
     .join([' '])
 }
@@ -179,8 +217,18 @@ spec fn ClosedMinute.verdict_on(self, switch: Switch) -> Coverage {
   @coverage.get(Int(switch)) else :silent
 }
 
-spec fn ClosedMinute.usable_count(self, path: RackPath, switch: Switch) -> i128 {
-  if @verdict_on(switch) is :inconsistent { 0 } else { @tally.bytes_in(View { path, switch }) }
+spec fn ClosedMinute.has_no_gap(self, witness: Witness) -> Bool {
+  witness.members.all(switch => @verdict_on(switch) is :complete)
+}
+
+spec fn ClosedMinute.usable_count(self, path: RackPath, witness: Witness) -> Int {
+  witness.members.sum(switch => {
+    if @verdict_on(switch) is :inconsistent { 0 } else { @tally.bytes_in(View { path, switch }) }
+  })
+}
+
+spec fn expected_name(map: Wiring, witness: Witness) -> [u8] {
+  witness.members.map(switch => name_at(map.switch_names, Int(switch))).join(['+'])
 }
 
 spec fn name_at(names: [Text], at: Int) -> [u8] {

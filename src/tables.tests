@@ -1,4 +1,5 @@
 import ./minutes { ByteCount, Volume }
+import ./senders { two_tops }
 import ./tallies { Tallies }
 
 const in_a_line = """
@@ -14,8 +15,8 @@ const in_a_line = """
   """
 
 // Takes each switch's coverage, and the bytes that it saw go from a to b.
-fn table_for(switches: [(Coverage, ByteCount)]) -> Text {
-  map = wiring.parse(in_a_line)
+fn table_for(switches: [(Coverage, ByteCount)], map_text: Str = in_a_line) -> Text {
+  map = wiring.parse(map_text)
   var open = Tallies.new(0)
   for index, (_, bytes) in switches {
     view = View { path: RackPath { from: Rack(0), to: Rack(1) }, switch: Switch(index) }
@@ -26,7 +27,9 @@ fn table_for(switches: [(Coverage, ByteCount)]) -> Text {
   closed.to_csv(map, witnesses.find(map))
 }
 
-fn a_to_b(switches: [(Coverage, ByteCount)]) -> Text { table_for(switches).lines()[2] }
+fn a_to_b(switches: [(Coverage, ByteCount)], map_text: Str = in_a_line) -> Text {
+  table_for(switches, map_text).lines()[2]
+}
 
 test "every path has a row, and traffic that three switches saw is counted from one" {
   expect table_for([(:complete, 100), (:complete, 101), (:complete, 102)]) == """
@@ -66,4 +69,72 @@ test "an inconsistent witness's count is passed over, however large it is" {
 test "knowing nothing isn't shown as zero" {
   expect a_to_b([(:silent, 0), (:silent, 0), (:lost, 0)])
     == "a,b,,missing,,top-a:silent spine:silent top-b:lost"
+}
+
+test "a gap that a group shares is written once, and its members' counts still add up" {
+  switches: [(Coverage, ByteCount); 6] = [
+    (:lost, 40),
+    (:lost, 30),
+    (:inconsistent, 900),
+    (:inconsistent, 900),
+    (:lost, 1),
+    (:behind, 2),
+  ]
+  expect a_to_b(switches, two_tops)
+    == "a,b,70,partial,a1+a2,a1+a2:lost s1:lost s2:behind b1+b2:inconsistent"
+}
+
+test "a group that saw nothing gives no figure, even if one member has the whole minute" {
+  switches: [(Coverage, ByteCount); 6] = [
+    (:complete, 0),
+    (:skipped, 0),
+    (:silent, 0),
+    (:silent, 0),
+    (:inconsistent, 9),
+    (:complete, 0),
+  ]
+  expect a_to_b(switches, two_tops) == "a,b,,missing,,a2:skipped s1:inconsistent b1+b2:silent"
+}
+
+type Side = Int where 0 <= it < 2
+type Sixth = Int where 0 <= it < 6
+
+// Bytes from a to b, and which switch of each pair they went through.
+data Stream { a: Side, spine: Side, b: Side, bytes: u16 }
+
+// A switch that falls short misses some bytes, and one that's inconsistent makes them up.
+data Fault { switch: Sixth, coverage: Coverage, error: u16 }
+
+test "however traffic is shared among the routes, a figure is true, or is partial and no larger" (
+  streams: List<Stream>,
+  faults: List<Fault>,
+) {
+  var switches: List<(Coverage, ByteCount)> = List.filled(6, (:complete, 0))
+  for stream in streams {
+    for at in [stream.a, 2 + stream.b, 4 + stream.spine] { switches[at].1 += stream.bytes }
+  }
+
+  for fault in faults {
+    (coverage, bytes) = switches[fault.switch]
+    if coverage is not :complete or fault.coverage is :complete { continue }
+    error = if fault.coverage is :inconsistent {
+      Int(fault.error)
+    } else {
+      -min(fault.error, bytes)
+    }
+
+    switches[fault.switch] = (fault.coverage, bytes + error)
+  }
+
+  truth = streams.sum(stream => Int(stream.bytes))
+  row = a_to_b(switches, two_tops)
+  cells = row.split(',').list()
+  (bytes, status) = (cells[2].to_int(), cells[3])
+  if [0, 2, 4].any(at => switches[at].0 is :complete and switches[at + 1].0 is :complete) {
+    expect status is "complete" | "substituted" and bytes == truth
+  } else if status == "partial" {
+    expect bytes is some(short) and 0 < short <= truth
+  } else {
+    expect status == "missing" and bytes is none
+  }
 }

@@ -1,9 +1,10 @@
-// The bytes that each witness has reported for each path, in the minutes that are still open.
+// The bytes that each switch has reported for each path, in the minutes that are still open.
 import ./minutes { Minute, Volume }
 import ./wiring { Switch }
 import ./witnesses { RackPath }
 
-// One switch's view of one path. Different switches' views are kept apart, and never added up.
+// One switch's view of one path. Even a group's views are kept apart, since a member may yet turn
+// out to be inconsistent.
 pub data View { path: RackPath, switch: Switch }
 
 // One minute's bytes. No number of records that could arrive would overflow an i128.

@@ -116,3 +116,8 @@ pub fn Wiring.rack_at(self, address: addr.Addr) -> Rack? { @subnets.longest_matc
 pub fn Wiring.switch_with(self, id: SwitchId) -> Switch? { @switches_by_id.get(id) }
 
 pub fn Wiring.name_of(self, switch: Switch) -> Str { @switch_names[Int(switch)] }
+
+// What a witness with these members is called.
+pub fn Wiring.name_of_all(self, members: [Switch]) -> Text {
+  members.map(switch => @name_of(switch)).join("+")
+}

@@ -1,15 +1,27 @@
 // Works out from the wiring map which switches can vouch for the traffic between two racks.
 //
 // Traffic is taken to follow the shortest routes, and to be shared in any way among those that tie.
-// So a switch is a witness of a path only if it's on every one of them.
+// Each of them passes just one switch at each distance from the sender. So the switches at one
+// distance see all of the traffic between them, and none of it twice.
 import ./wiring { Rack, Switch, Wiring }
 
 // The traffic in one direction between two racks, or within one.
 pub data RackPath { from: Rack, to: Rack }
 
+// One switch, or a group whose counts are added up.
+pub type Witness { pub readonly members: Members, kind: Kind }
+
+// These are in the order of their `switch` lines, and so none is there twice.
+type Members = List<Switch> where it.size > 0 and every i in 1..it.size { it[i - 1] < it[i] }
+
+// In order of preference. A detour over a link between two members is seen twice.
+type Kind = single | unlinked_group | linked_group
+
 pub type Witnesses {
   pub readonly rack_count: Size,
-  by_path: List<List<Switch>>,  // One row of `rack_count` lists for each sending rack.
+  // One row of `rack_count` lists for each sending rack. Paths share the witnesses that they have
+  // in common, since a million of them may cross the same spines.
+  by_path: List<List<Frozen<Witness>>>,
 }
 
 // For each switch, how many other switches lie between it and a rack, if it can be reached.
@@ -17,22 +29,41 @@ type Hops = List<Size?>
 
 pub fn find(map: Wiring) -> Witnesses {
   hops = map.uplinks.map(uplinks => hops_from(map, uplinks))
-  var by_path = List<List<Switch>>()
+  var by_path = List<List<Frozen<Witness>>>(), known = Map<List<Switch>, Frozen<Witness>>()
   for from in hops {
-    for to in hops { by_path.push(on_every_route(from, to)) }
+    for to in hops {
+      var found = List<Frozen<Witness>>()
+      for members in on_routes_by_distance(from, to) {
+        found.push(known.get_or_insert_by(members, () => Frozen.of(Witness.new(map, members))))
+      }
+
+      found.sort_by(witness => Int(witness.kind))
+      by_path.push(found)
+    }
   }
 
   Witnesses { rack_count: hops.size, by_path }
 }
 
-// Returns the path's witnesses in order of preference, which is nearest to the sender first.
-pub fn Witnesses.of(self, path: RackPath) -> [Switch] {
+fn Witness.new(map: Wiring, members: [Switch]) -> Witness {
+  if members.size == 1 { return Witness { members, kind: :single } }
+  is_linked = members.any(member => map.neighbors[Int(member)].any(other => members.has(other)))
+  Witness { members, kind: if is_linked { :linked_group } else { :unlinked_group } }
+}
+
+// Returns the path's witnesses in order of preference: by kind, and then nearest to the sender
+// first.
+pub fn Witnesses.of(self, path: RackPath) -> [Frozen<Witness>] {
   @by_path[Int(path.from) * @rack_count + Int(path.to)]
 }
 
 // The same for claims, which may ask about a path that isn't in the map.
-pub spec fn Witnesses.listed_for(self, path: RackPath) -> [Switch] {
+pub spec fn Witnesses.listed_for(self, path: RackPath) -> [Frozen<Witness>] {
   @by_path.get(Int(path.from) * @rack_count + Int(path.to)) else []
+}
+
+pub spec fn Witnesses.has_member(self, path: RackPath, switch: Switch) -> Bool {
+  any witness in @listed_for(path) { witness.members.has(switch) }
 }
 
 pub fn Witnesses.count_paths_with_none(self) -> Int { @by_path.count(each => each.is_empty()) }
@@ -52,9 +83,8 @@ fn hops_from(map: Wiring, uplinks: [Switch]) -> Hops {
   hops
 }
 
-// Every shortest route passes one switch at each distance from the sender. So a switch is on all of
-// them just when no other switch on such a route is at the same distance.
-fn on_every_route(from: Hops, to: Hops) -> List<Switch> {
+// Returns the switches on the shortest routes, with a list for each distance from the sender.
+fn on_routes_by_distance(from: Hops, to: Hops) -> List<List<Switch>> {
   var shortest = Int.max_value(), on_a_route = List<(Size, Switch)>()
   for index in 0..from.size {
     (some(before), some(after)) = (from[index], to[index]) else continue
@@ -67,10 +97,5 @@ fn on_every_route(from: Hops, to: Hops) -> List<Switch> {
   }
 
   on_a_route.sort_by(((distance, _)) => distance)
-  var alone = List<Switch>()
-  for tied in on_a_route.chunks_by(((distance, _)) => distance) {
-    if tied is [(_, switch)] { alone.push(switch) }
-  }
-
-  alone
+  on_a_route.chunks_by(((distance, _)) => distance).map(tied => tied.map(((_, switch)) => switch))
 }

@@ -11,7 +11,7 @@ const devices = """
 fn names(links: Str, from: Size, to: Size) -> Text {
   map = wiring.parse("{devices}\n{links.replace(";", "\n")}")
   path = RackPath { from: Rack(from), to: Rack(to) }
-  find(map).of(path).map(switch => copy map.switch_names[Int(switch)]).join(" ")
+  find(map).of(path).map(witness => map.name_of_all(witness.members)).join(" ")
 }
 
 test "each switch on the only route is a witness, nearest to the sender first" {
@@ -20,17 +20,24 @@ test "each switch on the only route is a witness, nearest to the sender first" {
   expect names(links, 1, 1) == "r"
 }
 
-test "parallel spines each see only a part, so neither is a witness" {
-  expect names("link a p; link b t; link q p t; link r p t", 0, 1) == "p t"
+test "parallel spines each see only a part, so they're a group, which comes after single switches" {
+  expect names("link a p; link b t; link r p t; link q p t", 0, 1) == "p t q+r"
 }
 
 test "a longer way round doesn't count" {
   expect names("link a p; link b t; link q p t; link r p s; link s t", 0, 1) == "p q t"
 }
 
-test "a rack with two uplinks is vouched for by the other end, or by nobody" {
+test "a rack with two uplinks is vouched for by the other end, or by both of them" {
   links = "link a p q; link b t; link t p q"
-  expect names(links, 0, 1) == "t" and names(links, 0, 0) == ""
+  expect names(links, 0, 1) == "t p+q" and names(links, 0, 0) == "p+q"
+}
+
+test "a group with a link between two members comes last" {
+  links = "link a p q; link b s t; link p s; link q t"
+  expect names(links, 0, 1) == "p+q s+t"
+  expect names("{links}; link p q", 0, 1) == "s+t p+q"
+  expect names("{links}; link p q; link s t", 1, 0) == "s+t p+q"
 }
 
 test "racks that aren't connected have no witness" {
@@ -61,7 +68,7 @@ fn shortest_routes(starts: [Five], ends: [Five], links: [(Five, Five)]) -> List<
   []
 }
 
-test "the witnesses are the switches that every shortest route passes" (
+test "every shortest route passes just one member of each witness, and they come in order" (
   starts: [Five; 2],
   ends: [Five; 2],
   links: List<(Five, Five)>,
@@ -75,10 +82,25 @@ test "the witnesses are the switches that every shortest route passes" (
   }
 
   routes = shortest_routes(starts, ends, links)
-  on_all = match routes[..] {
-    [] => List<Five>()
-    [first, ..] => first.filter(switch => routes.all(route => route.has(switch)))
+  found = names(text, 0, 1)
+  for witness in found.words() {
+    for route in routes {
+      expect route.count(switch => witness.contains(name[switch])) == 1
+    }
   }
 
-  expect names(text, 0, 1) == on_all.map(switch => name[switch]).join(" ")
+  // First come the switches that every route passes, just as if there were no groups.
+  first = routes.first() else []
+  on_all = first.filter(switch => routes.all(route => route.has(switch)))
+  var unlinked = List<Text>(), linked = List<Text>()
+  for distance in 0..first.size {
+    members = [0, 1, 2, 3, 4].filter(switch => routes.any(route => route[distance] == switch))
+    if members.size == 1 { continue }
+    is_linked =
+      links.any(((one, other)) => one != other and members.has(one) and members.has(other))
+    edit groups = if is_linked { linked } else { unlinked }
+    groups.push(members.map(switch => name[switch]).join("+"))
+  }
+
+  expect found == (on_all.map(switch => copy name[switch]) + unlinked + linked).join(" ")
 }
