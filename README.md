@@ -37,13 +37,18 @@ messages, such as a crash's. So can every line if standard error is a file on a 
 if the system won't give the worker a second descriptor for it.
 
 ## The wiring map
-[demo/wiring.txt](demo/wiring.txt) is an example. A name has to be declared before it's linked.
+[demo/wiring.txt](demo/wiring.txt) is an example. A name has to be declared before it's linked or
+grouped.
 
 | Line | Meaning |
 |-|-|
 | `switch NAME ID` | A switch, and the id in its datagrams |
 | `rack NAME SUBNET...` | A rack and its IPv4 or IPv6 subnets. The narrowest match wins |
 | `link NAME NAME...` | Links from the first name to each of the others |
+| `group NAME SWITCH SWITCH...` | A name to show for the group with exactly these members, in any order |
+
+A `group` line changes nothing else, and is harmless if it matches no witness. Its name can't be linked,
+no member may be repeated, and the same members can't have two names.
 
 Take the switches on a path's shortest routes that are at one distance from the sender. Every such
 route passes just one of them, so together they're a *witness*. Two or more are a *group*, whose count
@@ -66,7 +71,7 @@ The columns are `from,to,bytes,status,witness,gaps`, and every ordered pair of r
 
 A group has the whole minute only if every member has, even one with no traffic on that path. An
 `inconsistent` member adds nothing to a `partial` figure, but the others still count. `witness` shows
-a group's members in the order of their `switch` lines, as in `s1+s2`.
+a group by its name, or else by its members in the order of their `switch` lines, as in `s1+s2`.
 
 A `partial` figure can also be too large, if a switch set its clock back and so reported the same
 minute twice.

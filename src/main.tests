@@ -113,11 +113,11 @@ test "the first group whose members all have the whole minute gives the figure" 
   (unusual, row): (List<(Str, Conduct)>, Str) = each(
     ([], "a,b,6000,complete,a1+a2,"),
     ([("a2", :idle)], "a,b,4000,complete,a1+a2,"),
-    ([("a2", :silent)], "a,b,6100,substituted,s1+s2,a2:silent"),
-    ([("a2", :silent), ("a1", :loses_one)], "a,b,6100,substituted,s1+s2,a1:lost a2:silent"),
+    ([("a2", :silent)], "a,b,6100,substituted,spines,a2:silent"),
+    ([("a2", :silent), ("a1", :loses_one)], "a,b,6100,substituted,spines,a1:lost a2:silent"),
     (
       [("a2", :silent), ("s1", :silent), ("s2", :silent)],
-      "a,b,6200,substituted,b1+b2,a2:silent s1+s2:silent",
+      "a,b,6200,substituted,b1+b2,a2:silent spines:silent",
     ),
   )
 
@@ -126,7 +126,7 @@ test "the first group whose members all have the whole minute gives the figure" 
 
 test "the spines are preferred to two top switches that are linked" {
   with_files(() => {
-    expect row_when([], "{two_tops}\nlink a1 a2") == "a,b,6100,complete,s1+s2,"
+    expect row_when([], "{two_tops}\nlink a1 a2") == "a,b,6100,complete,spines,"
   })
 }
 
@@ -141,7 +141,7 @@ test "with no whole group, the largest sum is marked as partial" {
     ([("b2", :contradicts_itself)], "a,b,4000,partial,a1+a2,a2:silent s1:silent b2:inconsistent"),
     (
       [("a1", :silent), ("s2", :silent), ("b1", :silent), ("b2", :silent)],
-      "a,b,,missing,,a1+a2:silent s1+s2:silent b1+b2:silent",
+      "a,b,,missing,,a1+a2:silent spines:silent b1+b2:silent",
     ),
   )
 
@@ -155,7 +155,7 @@ test "when each rack has one top switch, the spines only stand in after both" {
   (a1, b1, row): (Conduct, Conduct, Str) = each(
     (:reports(6000), :reports(6200), "a,b,6000,complete,a1,"),
     (:silent, :reports(6200), "a,b,6200,substituted,b1,a1:silent"),
-    (:silent, :silent, "a,b,6100,substituted,s1+s2,a1:silent b1:silent"),
+    (:silent, :silent, "a,b,6100,substituted,spines,a1:silent b1:silent"),
   )
 
   with_files(() => { expect row_when([("a1", a1), ("b1", b1)], map) == row })
@@ -210,6 +210,13 @@ test "it refuses to start with a bad map, or beside another worker" {
     _ = start_worker()
     expect run_command(arguments) == refusal("another worker is publishing in out")
     expect run_command(arguments.replace("out out", "out other")).exit_code == 2
+  })
+}
+
+test "it refuses to start if two groups have the same members" {
+  with_files(() => {
+    write_file("map", "{two_tops}\ngroup again s2 s1\n")
+    expect run_command(arguments) == refusal("map: line 14: those members already have a name")
   })
 }
 

@@ -98,4 +98,5 @@ pub const two_tops = """
   link b b1 b2
   link s1 a1 a2 b1 b2
   link s2 a1 a2 b1 b2
+  group spines s1 s2
   """

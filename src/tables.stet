@@ -228,6 +228,7 @@ spec fn ClosedMinute.usable_count(self, path: RackPath, witness: Witness) -> Int
 }
 
 spec fn expected_name(map: Wiring, witness: Witness) -> [u8] {
+  if map.group_names.get(witness.members) is some(name) { return name.bytes }
   witness.members.map(switch => name_at(map.switch_names, Int(switch))).join(['+'])
 }
 

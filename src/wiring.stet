@@ -1,4 +1,5 @@
-// The wiring map: the racks and their addresses, the switches, and the links between them.
+// The wiring map: the racks and their addresses, the switches, the links between them, and the
+// names of groups of switches.
 import addr
 import system
 
@@ -15,15 +16,17 @@ pub type Wiring {
   // For each rack, and for each switch, the switches that it's linked to.
   pub readonly uplinks: List<List<Switch>> = [],
   pub readonly neighbors: List<List<Switch>> = [],
+  // Each key is in the order of the `switch` lines.
+  pub readonly group_names: Map<List<Switch>, Text> = Map(),
   devices: Map<Text, Device> = Map(),
   switches_by_id: Map<SwitchId, Switch> = Map(),
   subnets: addr.Table<Rack> = addr.Table.new(),
 }
 
-type Device = rack(Rack) | switch(Switch)
+type Device = rack(Rack) | switch(Switch) | group
 
 pub table Mistake | message: Str {
-  unknown_line    | "expected `rack NAME SUBNET...`, `switch NAME ID` or `link NAME NAME...`"
+  unknown_line    | "expected `rack NAME SUBNET...`, `switch NAME ID`, `link NAME NAME...` or `group NAME SWITCH SWITCH...`"
   bad_name        | "a name may have only letters, digits, dots, dashes and underscores"
   name_taken      | "that name is already in use"
   bad_id          | "a switch's id is a number from 0 to 4294967295"
@@ -32,6 +35,9 @@ pub table Mistake | message: Str {
   subnet_taken    | "that subnet is already listed"
   unknown_name    | "no earlier line declares that name"
   bad_link        | "a link joins a switch to a rack or to another switch"
+  bad_member      | "a group's members have to be switches"
+  member_repeated | "a group can't have the same member twice"
+  members_taken   | "those members already have a name"
 }
 
 pub data BadLine { number: Int, mistake: Mistake }
@@ -58,6 +64,7 @@ fn Wiring.add_line(edit self, words: [Str]) {
     ["rack", name, _, ..] => @add_rack(name, words[2..])
     ["switch", name, id] => @add_switch(name, id)
     ["link", name, _, ..] => for other in words[2..] { @add_link(name, other) }
+    ["group", name, _, _, ..] => @add_group(name, words[2..])
     else => fail Mistake.unknown_line
   }
 }
@@ -83,6 +90,20 @@ fn Wiring.add_switch(edit self, name: Str, digits: Str) {
   @switch_names.push(name)
   @neighbors.push([])
   @switches_by_id[id] = switch
+}
+
+fn Wiring.add_group(edit self, name: Str, member_names: [Str]) {
+  var members = List<Switch>()
+  for member in member_names {
+    :switch(switch) = @device(member) else fail Mistake.bad_member
+    if members.has(switch) { fail Mistake.member_repeated }
+    members.push(switch)
+  }
+
+  members.sort()
+  if @group_names.has(members) { fail Mistake.members_taken }
+  @declare(name, :group)
+  @group_names[members] = name
 }
 
 // Names go into the tables as they are, so they can't hold anything that CSV would have to quote.
@@ -117,7 +138,7 @@ pub fn Wiring.switch_with(self, id: SwitchId) -> Switch? { @switches_by_id.get(i
 
 pub fn Wiring.name_of(self, switch: Switch) -> Str { @switch_names[Int(switch)] }
 
-// What a witness with these members is called.
+// What a witness is called, given its members in the order of their `switch` lines.
 pub fn Wiring.name_of_all(self, members: [Switch]) -> Text {
-  members.map(switch => @name_of(switch)).join("+")
+  @group_names.get(members) else members.map(switch => @name_of(switch)).join("+")
 }
