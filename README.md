@@ -59,6 +59,11 @@ other groups, since a detour over such a link is seen twice. Within each kind, t
 sender comes first. **Traffic that strays from the shortest routes can be missed or counted twice,**
 even in a `complete` row.
 
+To check a map, run `out/main --wiring demo/wiring.txt --witnesses`. It prints the header
+`from,to,witnesses`, and then a row for each path, such as `web,db,top-web top-db spines`. The
+witnesses are in order of preference, and there are none if the path has no route. It exits with 0, or
+with 2 for a bad map. It doesn't need `--listen` or `--out`, and doesn't use them if they're given.
+
 ## The tables
 The columns are `from,to,bytes,status,witness,gaps`, and every ordered pair of racks has a row.
 

@@ -14,3 +14,5 @@ link db top-db
 link backup top-backup
 link spine-1 top-web top-db top-backup
 link spine-2 top-web top-db top-backup
+
+group spines spine-1 spine-2

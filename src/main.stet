@@ -1,4 +1,5 @@
 // traffic --wiring FILE --listen HOST:PORT --out FOLDER [--wait DURATION]
+// traffic --wiring FILE --witnesses
 import cli
 import error
 import io
@@ -8,16 +9,17 @@ import unix { Stderr }
 import ./collector { Wait }
 import ./logs { Backlog, Unwritten }
 import ./publisher
-import ./wiring
+import ./wiring { Wiring }
 import ./witnesses
 import ./worker
 
 // Merges switches' traffic summaries into a rack-to-rack table for each minute.
 data Options {
-  wiring: cli.File,     // the map of racks, switches and links
-  listen: net.Address,  // where the switches send their datagrams
-  out: cli.File,        // the folder to publish the tables in
-  wait: Wait = 5m,      // how long after a minute ends to wait for its reports
+  wiring: cli.File,      // the map of racks, switches and links
+  listen: net.Address?,  // where the switches send their datagrams (required without --witnesses)
+  out: cli.File?,        // the folder to publish the tables in (required without --witnesses)
+  wait: Wait = 5m,       // how long after a minute ends to wait for its reports
+  witnesses: Bool,       // just print each path's witnesses
 }
 
 Options is cli.Cli {
@@ -36,51 +38,76 @@ claim never uses io.save_new except [publisher.publish]
 
 // The tasks share a core, so a line that nobody reads would stop them all. That's why `Log` isn't
 // in this list: every line, even a library's, has to go to the backlog.
-fn serve(options: Options) -> u8
+fn serve(options: Options, listen: net.Address, out: cli.File) -> u8
     uses files, network, tasks, Clock, Random, Timer, Datagrams.set_option, Exec.standard_stream,
       Log.implement, Stderr, Stdout {
   claim never uses Stderr except [logs.write]
   claim never uses Console except [io.write_stdout]
   claim never uses Stdout except [io.write_stdout]
 
-  with Log, Unwritten = Backlog.new() { logs.write_during(() => start_and_run(options)) }
+  with Log, Unwritten = Backlog.new() {
+    logs.write_during(() => start_and_run(options, listen, out))
+  }
+}
+
+fn read_map(options: Options) -> Wiring {
+  wiring.parse(io.read_text(options.wiring.path())) catch wiring.BadLine(e) {
+    fail error.other("{options.wiring}: {e}")
+  }
 }
 
 // Fails if the worker can't start.
-fn start_and_run(options: Options) -> u8 {
-  map = wiring.parse(io.read_text(options.wiring.path())) catch wiring.BadLine(e) {
-    fail error.other("{options.wiring}: {e}")
-  }
-
+fn start_and_run(options: Options, listen: net.Address, out: cli.File) -> u8 {
+  map = read_map(options)
   all = witnesses.find(map)
   unrouted = all.count_paths_with_none()
   if unrouted > 0 { Log.line("paths with no route: {unrouted}") }
 
-  folder = options.out.path()
+  folder = out.path()
   io.make_folders(folder)
 
   // Two workers would each hear only some of the switches, and race to publish.
   _lock = io.lock("{folder}/", 0s) catch io.Error { reason: :busy, .. } {
-    fail error.other("another worker is publishing in {options.out}")
+    fail error.other("another worker is publishing in {out}")
   }
 
-  socket = net.listen_udp(options.listen.host, options.listen.port)
+  socket = net.listen_udp(listen.host, listen.port)
   if Datagrams.set_option(socket, :receive_buffer, :number(socket_buffer_bytes)) is :failed(_) {
     Log.line("couldn't enlarge the socket's buffer, so bursts may be lost")
   }
 
-  publisher.announce("listening on {options.listen}")
+  publisher.announce("listening on {listen}")
   worker.run(socket, map, all, options.wait, folder) catch e { return io.report(1, "traffic: {e}") }
 
   0
 }
 
+// Fails if the map can't be used.
+fn print_witnesses(options: Options) -> u8 {
+  map = read_map(options)
+  all = witnesses.find(map)
+  io.with_stdout(add => all.write_csv(map, add)) catch e { return io.report(1, "traffic: {e}") }
+
+  0
+}
+
 fn main() -> u8 {
+  // Checking a map can't disturb a running worker, whatever else is on the command line.
+  claim before serve(options, _, _) { not options.witnesses }
+  claim never uses network except [serve]
+  claim never uses files except [serve, io.read_text]
+
   options = cli.read<Options>("traffic") catch e { return cli.report(e) }
+  if options.witnesses {
+    return print_witnesses(options) catch e { io.report(2, "traffic: {e}") }
+  }
+
+  listen = options.listen else return cli.report(cli.invalid("traffic", "--listen is needed"))
+  out = options.out else return cli.report(cli.invalid("traffic", "--out is needed"))
 
   // A day's tables may be open, so stopping has no limit of its own. Each save has one.
   (exit_code, _) = sockets.until_signal([:term, :int, :hup], forever, () => {
-    serve(options) catch e { io.report(2, "traffic: {e}") }
+    serve(options, listen, out) catch e { io.report(2, "traffic: {e}") }
   })
 
   exit_code

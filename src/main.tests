@@ -237,6 +237,127 @@ test "a failed start gives its reason, after any line that came before" {
   })
 }
 
+fn expect_witnesses(map: Str, csv: Str, options: Str = "") {
+  with_files(() => {
+    write_file("map", map)
+    expect run_command("--wiring map {options} --witnesses")
+      == CommandResult { exit_code: 0, stdout: "{csv}\n" }
+  })
+}
+
+test "--witnesses lists single switches first, and a group's members as they were declared" {
+  map = """
+    switch a1 1
+    switch a2 2
+    switch b2 3
+    switch b1 4
+    switch tc 5
+    switch s1 6
+    switch s2 7
+    rack a 10.0.1.0/24
+    rack b 10.0.2.0/24
+    rack c 10.0.3.0/24
+    link a a1 a2
+    link b b1 b2
+    link c tc
+    link s1 a1 a2 b1 b2 tc
+    link s2 a1 a2 b1 b2 tc
+    """
+  expect_witnesses(map, """
+    from,to,witnesses
+    a,a,a1+a2
+    a,b,a1+a2 s1+s2 b2+b1
+    a,c,tc a1+a2 s1+s2
+    b,a,b2+b1 s1+s2 a1+a2
+    b,b,b2+b1
+    b,c,tc b2+b1 s1+s2
+    c,a,tc s1+s2 a1+a2
+    c,b,tc s1+s2 b2+b1
+    c,c,tc
+    """)
+}
+
+test "--witnesses shows groups by name, and a linked one last" {
+  map = two_tops.replace("spines s1 s2", "spines s2 s1")
+    + "\nlink a1 a2\ngroup pair-a a1 a2\ngroup too-many b1 b2 s1\n"
+  csv = """
+    from,to,witnesses
+    a,a,pair-a
+    a,b,spines b1+b2 pair-a
+    b,a,b1+b2 spines pair-a
+    b,b,b1+b2
+    """
+  expect_witnesses(map, csv, "--listen 127.0.0.1:8090 --out tables")
+}
+
+test "--witnesses leaves out longer routes, and lists nothing for a path with no route" {
+  map = """
+    switch a1 1
+    switch a2 2
+    switch core 3
+    switch far 4
+    switch tb 5
+    switch tc 6
+    rack a 10.0.1.0/24
+    rack b 10.0.2.0/24
+    rack c 10.0.3.0/24
+    rack d 10.0.4.0/24
+    link a a1 a2
+    link b tb
+    link c tc
+    link core a1 a2 tc
+    link tb a1
+    link far a2 tb
+    """
+  expect_witnesses(map, """
+    from,to,witnesses
+    a,a,a1+a2
+    a,b,a1 tb
+    a,c,core tc a1+a2
+    a,d,
+    b,a,tb a1
+    b,b,tb
+    b,c,tb a1 core tc
+    b,d,
+    c,a,tc core a1+a2
+    c,b,tc core a1 tb
+    c,c,tc
+    c,d,
+    d,a,
+    d,b,
+    d,c,
+    d,d,
+    """)
+}
+
+test "--witnesses refuses a bad map" {
+  with_files(() => {
+    write_file("map", "{two_tops}\ngroup pair-a a1 a2\ngroup mixed b1 b\n")
+    expect run_command("--wiring map --witnesses")
+      == refusal("map: line 15: a group's members have to be switches")
+    expect run_command("--wiring none --witnesses") == refusal(`"none": no such file or folder`)
+  })
+}
+
+test "--witnesses can share a running worker's options" {
+  with_files(() => {
+    process = start_worker()
+    checked = run_command("{arguments} --witnesses")
+    expect checked.exit_code == 0 and checked.stdout.lines()[2] == "a,b,top-a spine top-b"
+
+    play_switch(1, 100)
+    expect a_to_b("0900") == "a,b,60000,complete,top-a," and process.stderr() == ""
+  })
+}
+
+test "without --witnesses, --listen and --out are both needed" {
+  with_files(() => {
+    expect run_command("--wiring map --out out") == refusal("--listen is needed (see --help)")
+    expect run_command("--wiring map --listen 127.0.0.1:8090")
+      == refusal("--out is needed (see --help)")
+  })
+}
+
 fn stop(process: HostProcess) -> Int? {
   process.signal(:term)
   process.wait_for_exit(1m)

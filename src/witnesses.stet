@@ -68,6 +68,18 @@ pub spec fn Witnesses.has_member(self, path: RackPath, switch: Switch) -> Bool {
 
 pub fn Witnesses.count_paths_with_none(self) -> Int { @by_path.count(each => each.is_empty()) }
 
+// Passes `add` a header, and then a row for each path, in the tables' order.
+pub fn Witnesses.write_csv<E>(self, map: Wiring, add: fn([u8]) fails E) {
+  add("from,to,witnesses\n")
+  for from, sender in map.rack_names {
+    for to, receiver in map.rack_names {
+      path = RackPath { from: Rack(from), to: Rack(to) }
+      names = @of(path).map(witness => map.name_of_all(witness.members))
+      add("{sender},{receiver},{names.join(" ")}\n")
+    }
+  }
+}
+
 // Searches breadth first. Racks don't forward traffic, so no route goes through one.
 fn hops_from(map: Wiring, uplinks: [Switch]) -> Hops {
   var hops: Hops = List.filled(map.neighbors.size, none)
