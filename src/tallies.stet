@@ -8,9 +8,15 @@ import ./witnesses { RackPath }
 pub data View { path: RackPath, switch: Switch }
 
 // One minute's bytes. No number of records that could arrive would overflow an i128.
-pub type Tally { bytes: Map<View, i128> = Map() }
+//
+// Each switch has a map of its own, since the socket isn't read while a map grows. With one map for
+// a large fabric's 20 million views, that pause could lose datagrams.
+pub type Tally { bytes: Map<Switch, Map<RackPath, i128>> = Map() }
 
-pub fn Tally.bytes_in(self, view: View) -> i128 { @bytes.get(view) else 0 }
+pub fn Tally.bytes_in(self, view: View) -> i128 {
+  by_path = @bytes.get(view.switch) else return 0
+  by_path.get(view.path) else 0
+}
 
 pub type Tallies {
   pub readonly first_open: Minute,
@@ -32,7 +38,7 @@ pub fn Tallies.new(first_open: Minute) -> Tallies { Tallies { first_open } }
 pub fn Tallies.is_empty(self) -> Bool {
   claim result == not @has_traffic()
 
-  @open.all(tally => tally.bytes.all((_, count) => count == 0))
+  @open.all(tally => tally.bytes.all((_, by_path) => by_path.all((_, count) => count == 0)))
 }
 
 spec fn Tallies.total(self, view: View) -> Int { @open.sum(tally => tally.bytes_in(view)) }
@@ -65,7 +71,8 @@ pub fn Tallies.add(edit self, view: View, volume: Volume) -> Int {
       @bytes_in(minute, each) == (old self).bytes_in(minute, each) + gain
     }
 
-    @open[offset + index].bytes.get_or_insert(view, 0) += share
+    edit by_path = @open[offset + index].bytes.get_or_insert(view.switch, Map())
+    by_path.get_or_insert(view.path, 0) += share
   }
 
   spread.earlier

@@ -1,0 +1,32 @@
+#!/usr/bin/env python3
+"""Reports one minute of the fabric in fabric.py, with one top switch dead, and checks each row."""
+import socket
+import time
+
+from harness import PORT, table, wait_until_read, worker
+from switches import Switch
+import fabric
+from fabric import RACKS, true_bytes
+
+fabric.write_map("wiring.txt")
+bodies = fabric.bodies_by_switch()
+start = (int(time.time()) // 60 - 1) * 60_000
+end = start + 60_000
+
+with worker("wiring.txt", "5m"), socket.socket(socket.AF_INET, socket.SOCK_DGRAM) as out:
+    for id in fabric.SWITCH_IDS[1:]:
+        switch = Switch(id, start)
+        out.sendto(switch.layout(end, lag=60_000), ("127.0.0.1", PORT))
+        for index, body in enumerate(bodies[id]):
+            if index % 10 == 0:
+                wait_until_read()
+            out.sendto(fabric.report(switch, end, body), ("127.0.0.1", PORT))
+        out.sendto(switch.layout(end), ("127.0.0.1", PORT))
+
+rows = table(start)[1:]
+assert len(rows) == RACKS * RACKS
+assert rows[0] == f"r0,r0,{true_bytes(0, 0) // 2},partial,t0a+t0b,t0a:silent", rows[0]
+for index in range(1, len(rows)):
+    a, b = divmod(index, RACKS)
+    source = f"complete,t{a}a+t{a}b," if a != 0 else "substituted,spines,t0a:silent"
+    assert rows[index] == f"r{a},r{b},{true_bytes(a, b)},{source}", rows[index]
