@@ -20,11 +20,15 @@ type Status =
 data Figure { status: Status, witness: read Witness, bytes: i128 }
 
 fn ClosedMinute.is_whole(self, witness: Witness) -> Bool {
+  claim result == @has_no_gap(witness)
+
   witness.members.all(switch => @coverage[Int(switch)] is :complete)
 }
 
 // A switch that contradicted itself may have been misread, so its count isn't even a lower bound.
 fn ClosedMinute.seen_by(self, witness: Witness, path: RackPath) -> i128 {
+  claim result == @usable_count(path, witness)
+
   witness.members.sum(switch => {
     if @coverage[Int(switch)] is :inconsistent { 0 } else { @tally.bytes_in(View { path, switch }) }
   })
@@ -49,7 +53,7 @@ fn ClosedMinute.figure_for(self, path: RackPath, candidates: [Frozen<Witness>]) 
   }
 
   // If any witness has the whole minute, the first that does is used.
-  claim if candidates.find_where(witness => @is_whole(witness)) is some(at) {
+  claim if candidates.find_where(witness => @has_no_gap(witness)) is some(at) {
     result is some(figure)
       and figure.witness == candidates[at].value
       and (figure.status is :complete) == (at == 0)
@@ -60,11 +64,17 @@ fn ClosedMinute.figure_for(self, path: RackPath, candidates: [Frozen<Witness>]) 
     any switch in figure.witness.members { @verdict_on(switch) is not :inconsistent }
   }
 
+  // Of the witnesses with the largest count, a partial figure comes from the preferred one.
+  claim if result is some(figure) and figure.status is :partial {
+    candidates.find_where(witness => @has_largest_count(path, witness, candidates)) is some(at)
+      and figure.witness == candidates[at].value
+  }
+
   // A gap never hides traffic that any other witness did report.
   claim every witness in candidates {
     match result {
-      none => @seen_by(witness, path) <= 0
-      some(figure) => figure.status is not :partial or @seen_by(witness, path) <= figure.bytes
+      none => @usable_count(path, witness) <= 0
+      some(figure) => figure.status is not :partial or @usable_count(path, witness) <= figure.bytes
     }
   }
 
@@ -74,9 +84,12 @@ fn ClosedMinute.figure_for(self, path: RackPath, candidates: [Frozen<Witness>]) 
   }
 
   // Each count is short, and they may overlap, so the largest is the most that can be said.
-  witness = try candidates.max_by(each => @seen_by(each, path))
-  bytes = @seen_by(witness, path)
-  if bytes > 0 { Figure { status: :partial, witness, bytes } } else { none }
+  at = try candidates.find_max_by(witness => @seen_by(witness, path))
+  bytes = @seen_by(candidates[at], path)
+  prove @has_largest_count(path, candidates[at], candidates)
+  prove every i in 0..at { @usable_count(path, candidates[i]) < bytes }
+  prove every i in 0..at { not @has_largest_count(path, candidates[i], candidates) }
+  if bytes > 0 { Figure { status: :partial, witness: candidates[at], bytes } } else { none }
 }
 
 // Returns the table as CSV, with a row for every path.
@@ -108,6 +121,15 @@ fn ClosedMinute.row(self, map: Wiring, path: RackPath, candidates: [Frozen<Witne
   gaps = @gaps(map, candidates)
   figure = @figure_for(path, candidates) else return "{from},{to},,missing,,{gaps}\n"
   witness = map.name_of_all(figure.witness.members)
+  prove witness.bytes == expected_name(map, figure.witness)
+  prove figure.bytes == @usable_count(path, figure.witness)
+  prove candidates.find_where(each => @is_whole(each))
+    == candidates.find_where(each => @has_no_gap(each))
+  prove (figure.status is :partial) == (candidates.find_where(each => @has_no_gap(each)) is none)
+  prove if figure.status is :partial { figure.bytes > 0 }
+  prove @expected_figure(map, path, candidates)
+    == signed_decimal(figure.bytes) + [','] + figure.status.name.bytes + [','] + witness.bytes
+
   "{from},{to},{figure.bytes},{figure.status.name},{witness},{gaps}\n"
 }
 
@@ -187,9 +209,11 @@ spec fn ClosedMinute.expected_figure(
       + expected_name(map, candidates[at])
   }
 
-  if candidates.max_by(witness => @usable_count(path, witness)) is some(best)
-      and @usable_count(path, best) > 0 {
-    return signed_decimal(@usable_count(path, best)) + ",partial,".bytes + expected_name(map, best)
+  if candidates.find_where(witness => @has_largest_count(path, witness, candidates)) is some(at)
+      and @usable_count(path, candidates[at]) > 0 {
+    return signed_decimal(@usable_count(path, candidates[at]))
+      + ",partial,".bytes
+      + expected_name(map, candidates[at])
   }
 
   ",missing,".bytes
@@ -227,6 +251,15 @@ spec fn ClosedMinute.usable_count(self, path: RackPath, witness: Witness) -> Int
   })
 }
 
+spec fn ClosedMinute.has_largest_count(
+  self,
+  path: RackPath,
+  witness: Witness,
+  candidates: [Frozen<Witness>],
+) -> Bool {
+  every other in candidates { @usable_count(path, other) <= @usable_count(path, witness) }
+}
+
 spec fn expected_name(map: Wiring, witness: Witness) -> [u8] {
   if map.group_names.get(witness.members) is some(name) { return name.bytes }
   witness.members.map(switch => name_at(map.switch_names, Int(switch))).join(['+'])
@@ -234,4 +267,18 @@ spec fn expected_name(map: Wiring, witness: Witness) -> [u8] {
 
 spec fn name_at(names: [Text], at: Int) -> [u8] {
   if names.get(at) is some(name) { name.bytes } else { [] }
+}
+
+// If one witness has the whole minute, those after it make no difference to the row. Single
+// switches come first, so a row that one of them can vouch for is just as it would be with no
+// groups.
+pub proof fn later_witnesses_change_nothing(
+  closed: ClosedMinute,
+  map: Wiring,
+  path: RackPath,
+  first: [Frozen<Witness>],
+  later: [Frozen<Witness>],
+) {
+  require first.any(witness => closed.has_no_gap(witness))
+  claim closed.expected_row(map, path, first + later) == closed.expected_row(map, path, first)
 }

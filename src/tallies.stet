@@ -38,6 +38,10 @@ pub fn Tallies.new(first_open: Minute) -> Tallies { Tallies { first_open } }
 pub fn Tallies.is_empty(self) -> Bool {
   claim result == not @has_traffic()
 
+  prove every at, tally in @open, switch, by_path in tally.bytes, path, count in by_path {
+    @bytes_in(@first_open + at, View { path, switch }) == count
+  }
+
   @open.all(tally => tally.bytes.all((_, by_path) => by_path.all((_, count) => count == 0)))
 }
 

@@ -10,6 +10,7 @@ pub data RackPath { from: Rack, to: Rack }
 
 // One switch, or a group whose counts are added up.
 pub type Witness { pub readonly members: Members, kind: Kind }
+  claim (@kind is :single) == (@members.size == 1)
 
 // These are in the order of their `switch` lines, and so none is there twice.
 type Members = List<Switch> where it.size > 0 and every i in 1..it.size { it[i - 1] < it[i] }
@@ -23,6 +24,10 @@ pub type Witnesses {
   // in common, since a million of them may cross the same spines.
   by_path: List<List<Frozen<Witness>>>,
 }
+  // No group is preferred to a single switch.
+  claim every listed in @by_path, j in 0..listed.size, i in 0..j {
+    listed[i].members.size == 1 or listed[j].members.size > 1
+  }
 
 // For each switch, how many other switches lie between it and a rack, if it can be reached.
 type Hops = List<Size?>
