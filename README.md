@@ -100,13 +100,34 @@ apart, or number 0 was sent more than five minutes after the run started. That's
 if it boots in 1970 and then steps its clock. A step of five minutes or less isn't noticed, unless
 it makes the pause between two datagrams longer than that.
 
+## Time and memory
+These were measured on a machine with four cores, with traffic on every path and on every route.
+
+| 1,000 racks under 16 spines | Records a minute | CPU time | Peak memory |
+|-|-|-|-|
+| Two top switches each, for eight minutes in real time (slow/sustained.py) | 20 million | 11 s a minute | 6.2 GB |
+| The same, with one minute's records sent at once (test/large_groups.py) | 20 million | 14 s | 2.2 GB |
+| The same map with `--witnesses` | | 3.5 s | 80 MB |
+| One top switch each and silent spines, for one minute (test/large.py) | 2 million | 5 s | 500 MB |
+
+With two top switches, the worker takes about 4 s to start listening, and a healthy table is 40 MB.
+Each switch's count for each path is kept until its minute is saved, which comes to about 1 GB a minute.
+So that's what each further minute of `--wait` costs, and each table that's waiting for the disk.
+
+No datagram was lost in the real-time run, but up to 1 MB of them waited in the socket's buffer. The
+worker asks for a large one, which Linux limits by `net.core.rmem_max`. That was 4 MB here, and is
+often much less.
+
 ## What's proved, and what's only tested
 **Proved:**
-- **Counted once.** When a minute closes, a witness's count for a path is exactly that minute's
-  shares of the records that were decoded from that switch for that path. No datagram adds to it
-  twice, however late it's repeated, and whatever the worker has forgotten since.
-- **One witness.** Every byte of a table is as "The tables" describes. So a row's figure is the
-  count of just the witness that it names, the first with the whole minute if there's one.
+- **Counted once.** When a minute closes, each member of a path's witnesses has a count for it that's
+  exactly that minute's shares of the records that were decoded from that switch for that path. No
+  datagram adds to it twice, however late it's repeated, and whatever the worker has forgotten since.
+- **One witness.** Given each path's witnesses, every byte of a table is as "The tables" describes. So
+  a row's figure is the count of just the witness that it names, the first with the whole minute if
+  there's one. A group's is never `complete` or `substituted` unless every member had the whole minute.
+- **Single switches first.** No group is preferred to a single switch, and the witnesses after a whole
+  one make no difference to a row.
 - **No hidden gap.** A switch only has the whole minute if one run began by its start, no other is
   known to overlap it, and no record of it can still be lost, undecoded or on its way.
 - **No skipped time.** Nor does it have the whole minute if that run has a jump over any of it,
@@ -125,6 +146,7 @@ it makes the pause between two datagrams longer than that.
 - **Saving.** What's saved is a closed minute's whole table, by a call that never replaces a file.
 - **The log.** Every line that a running worker logs goes to a backlog, which never holds more than
   10,001 entries. That writing it out holds up nothing else is only tested.
+- **Checking a map.** With `--witnesses`, the program doesn't use the network, and only reads files.
 
 **Where the proofs stop:**
 - They take a switch at its word. If it leaves traffic out, has the wrong time with no jump to show
@@ -141,14 +163,15 @@ it makes the pause between two datagrams longer than that.
   that return. They don't follow a datagram from the socket to the collector, or a closed minute
   through the queue to its file's name.
 
-**Only tested:** reading the wiring map, looking up racks and switches, finding the witnesses,
-accepting every valid header, reading a layout, reading and scaling a record's fields, when a minute
-closes, that old datagrams are forgotten, what the log says and that none of it is lost while it's
-read, that collecting goes on while the disk fails or hangs, that stopping saves every open minute,
-and that nobody sees half a table after a crash or a full disk. One test plays random traffic past
-switches that lose, repeat, reorder and restart, and compares the tables with the truth. Another
-runs 1,000 racks and two million records through the built program, which took under 400 MB when
-that was measured by hand.
+**Only tested:** reading the wiring map, looking up racks and switches, finding the witnesses, the rest
+of their order, what `--witnesses` prints, accepting every valid header, reading a layout, reading and
+scaling a record's fields, when a minute closes, that old datagrams are forgotten, what the log says
+and that none of it is lost while it's read, that collecting goes on while the disk fails or hangs,
+that stopping saves every open minute, and that nobody sees half a table after a crash or a full disk.
+That every shortest route passes exactly one member of each witness is tested by listing the routes of
+small random maps. Two tests compare the tables with the truth: one plays random traffic past switches
+that lose, repeat, reorder and restart, and one shares it at random among a fabric's routes. The
+scripts under "Time and memory" check the tables of 1,000 racks, row by row.
 
-**Checked at run time:** indexes and sums that aren't proved safe, such as a switch's place in the
-map. One that failed would stop the worker.
+**Checked at run time:** that no witness has the same member twice, and indexes and sums that aren't
+proved safe, such as a switch's place in the map. One that failed would stop the worker.
