@@ -1,7 +1,11 @@
 # Notes
 
 ## Open questions
-None.
+- **Should `--min-bytes` leave out `partial` and `missing` rows too?** The ticket leaves out each path
+  with fewer than N bytes counted, but also says that a path with no row is read as one that carried
+  less than N. A path with a gap may have carried any amount, so rule 5 wins, and those rows stay.
+  That includes a path with no route, whose traffic is never counted. The cost is that tables grow
+  again when no witness is whole, up to their full size for the minutes before a worker started.
 
 ## Rules that must always hold
 1. Traffic on the shortest routes is counted once in any given minute, however many switches saw it.
@@ -10,7 +14,8 @@ None.
 3. Splitting a record across minutes preserves its bytes exactly.
 4. A layout from before a switch restarted is never used to decode later records.
 5. A figure that may be short is marked: no row looks whole while a report that it needs is lost,
-   undecoded or still to come.
+   undecoded or still to come. Having no row reads as less than `--min-bytes`, so a `partial` or
+   `missing` row is never left out.
 6. A table that has been published never changes, and nobody sees half of one.
 7. No row is `complete` or `substituted` on the word of a switch whose times jumped over any of that
    minute.
@@ -18,6 +23,8 @@ None.
 9. Tables keep coming when nobody reads the log.
 10. No group's figure is `complete` or `substituted` unless every member had the whole minute.
 11. Groups change no row for which a single switch has the whole minute.
+12. Without `--min-bytes`, or with 0, every path has a row.
+13. `--min-bytes` only leaves rows out. The others are just as they'd be without it, in the same order.
 
 ## Other rules that a user would notice
 - The wiring map is read only at startup.
