@@ -28,7 +28,7 @@ pub type Outcome = published | failed | disk_hung
 // Keeps trying until the table is saved. Once the task is canceled it tries at most once more.
 pub fn publish(folder: Path, closed: ClosedMinute, map: Wiring, witnesses: Witnesses) -> Outcome {
   // What's saved is this minute's table, whole.
-  claim before io.save_new(_, contents, _) { contents == closed.expected_csv(map, witnesses) }
+  claim before io.save_new(_, contents, _) { contents == closed.expected_csv(map, witnesses, 0) }
 
   // It only counts as published once its name is safely on the disk.
   claim if result is :published { io.save_new returned _ or io.sync_parent returned _ }

@@ -12,6 +12,9 @@ pub data ClosedMinute {
   tally: Tally,
 }
 
+// A path that's known to have carried less than this gets no row. It's as wide as a figure.
+pub type MinBytes = i128 where it >= 0
+
 type Status =
   | complete     // The path's usual witness reported the whole minute.
   | substituted  // It didn't, but another witness did.
@@ -92,22 +95,38 @@ fn ClosedMinute.figure_for(self, path: RackPath, candidates: [Frozen<Witness>]) 
   if bytes > 0 { Figure { status: :partial, witness: candidates[at], bytes } } else { none }
 }
 
-// Returns the table as CSV, with a row for every path.
-pub fn ClosedMinute.to_csv(self, map: Wiring, all: Witnesses) -> Text {
-  claim result.bytes == @expected_csv(map, all)
+// A reader takes a path with no row to have carried less than `min_bytes`. Only a whole figure can
+// show that, so a path whose figure is partial or missing is never quiet.
+fn ClosedMinute.is_quiet(
+  self,
+  path: RackPath,
+  candidates: [Frozen<Witness>],
+  min_bytes: MinBytes,
+) -> Bool {
+  claim result == @is_left_out(path, candidates, min_bytes)
+
+  if min_bytes == 0 { return false }
+  figure = @figure_for(path, candidates) else return false
+  figure.status is not :partial and figure.bytes < min_bytes
+}
+
+// Returns the table as CSV, with a row for every path that isn't quiet.
+pub fn ClosedMinute.to_csv(self, map: Wiring, all: Witnesses, min_bytes: MinBytes = 0) -> Text {
+  claim result.bytes == @expected_csv(map, all, min_bytes)
 
   var csv = "from,to,bytes,status,witness,gaps\n"
   for from in 0..map.rack_names.size {
     invariant csv.bytes
-      == "from,to,bytes,status,witness,gaps\n".bytes
-        + range_list(0, from).flat_map(each => @expected_rows(map, all, each, map.rack_names.size))
+      == "from,to,bytes,status,witness,gaps\n".bytes + range_list(0, from)
+        .flat_map(each => @expected_rows(map, all, min_bytes, each, map.rack_names.size))
 
     spec before = csv.bytes
     for to in 0..map.rack_names.size {
-      invariant csv.bytes == before + @expected_rows(map, all, from, to)
+      invariant csv.bytes == before + @expected_rows(map, all, min_bytes, from, to)
 
       path = RackPath { from: Rack(from), to: Rack(to) }
-      csv.add(@row(map, path, all.of(path)))
+      candidates = all.of(path)
+      if not @is_quiet(path, candidates, min_bytes) { csv.add(@row(map, path, candidates)) }
     }
   }
 
@@ -159,24 +178,41 @@ fn ClosedMinute.gaps_of(self, map: Wiring, witness: Witness) -> Text {
 // The rest of this file is the table as README.md describes it, for the claims above. It mustn't
 // share a helper with them, or one slip would change both.
 
-pub spec fn ClosedMinute.expected_csv(self, map: Wiring, all: Witnesses) -> [u8] {
+pub spec fn ClosedMinute.expected_csv(self, map: Wiring, all: Witnesses, min_bytes: Int) -> [u8] {
   racks = map.rack_names.size
   "from,to,bytes,status,witness,gaps\n".bytes
-    + range_list(0, racks).flat_map(from => @expected_rows(map, all, from, racks))
+    + range_list(0, racks).flat_map(from => @expected_rows(map, all, min_bytes, from, racks))
 }
 
-// The first `count` of one sending rack's rows.
+// The rows from one rack to the first `count` racks.
 spec fn ClosedMinute.expected_rows(
   self,
   map: Wiring,
   all: Witnesses,
+  min_bytes: Int,
   from: Size,
   count: Size,
 ) -> [u8] {
   range_list(0, count).flat_map(to => {
     path = RackPath { from: Rack(from), to: Rack(to) }
-    @expected_row(map, path, all.listed_for(path))
+    candidates = all.listed_for(path)
+    if @is_left_out(path, candidates, min_bytes) {
+      []
+    } else {
+      @expected_row(map, path, candidates)
+    }
   })
+}
+
+spec fn ClosedMinute.is_left_out(
+  self,
+  path: RackPath,
+  candidates: [Frozen<Witness>],
+  min_bytes: Int,
+) -> Bool {
+  min_bytes > 0
+    and candidates.find_where(witness => @has_no_gap(witness)) is some(at)
+    and @usable_count(path, candidates[at]) < min_bytes
 }
 
 spec fn ClosedMinute.expected_row(

@@ -15,7 +15,11 @@ const in_a_line = """
   """
 
 // Takes each switch's coverage, and the bytes that it saw go from a to b.
-fn table_for(switches: [(Coverage, ByteCount)], map_text: Str = in_a_line) -> Text {
+fn table_for(
+  switches: [(Coverage, ByteCount)],
+  map_text: Str = in_a_line,
+  min_bytes: MinBytes = 0,
+) -> Text {
   map = wiring.parse(map_text)
   var open = Tallies.new(0)
   for index, (_, bytes) in switches {
@@ -24,7 +28,7 @@ fn table_for(switches: [(Coverage, ByteCount)], map_text: Str = in_a_line) -> Te
   }
 
   closed = ClosedMinute { minute: 0, coverage: switches.map(each => each.0), tally: open.close() }
-  closed.to_csv(map, witnesses.find(map))
+  closed.to_csv(map, witnesses.find(map), min_bytes)
 }
 
 fn a_to_b(switches: [(Coverage, ByteCount)], map_text: Str = in_a_line) -> Text {
@@ -96,6 +100,49 @@ test "a group that saw nothing gives no figure, even if one member has the whole
   expect a_to_b(switches, two_tops) == "a,b,,missing,,a2:skipped s1:inconsistent b1+b2:silent"
 }
 
+test "a whole figure below the minimum is left out, whatever the other witnesses saw" {
+  (switches, row): ([(Coverage, ByteCount); 3], Str?) = each(
+    ([(:complete, 100), (:complete, 0), (:complete, 0)], "a,b,100,complete,top-a,"),
+    ([(:complete, 99), (:complete, 500), (:complete, 500)], none),
+    ([(:lost, 0), (:complete, 100), (:complete, 0)], "a,b,100,substituted,spine,top-a:lost"),
+    ([(:lost, 500), (:complete, 99), (:complete, 500)], none),
+  )
+
+  csv = table_for(switches, min_bytes: 100)
+  expect csv.lines().first_where(line => line.starts_with("a,b,")) == row
+}
+
+test "a path that may have carried more than was counted keeps its row" {
+  expect table_for([(:lost, 1), (:silent, 0), (:inconsistent, 0)], min_bytes: 100) == """
+    from,to,bytes,status,witness,gaps
+    a,a,,missing,,top-a:lost
+    a,b,1,partial,top-a,top-a:lost spine:silent top-b:inconsistent
+    a,unplugged,,missing,,no_witness
+    b,a,,missing,,top-b:inconsistent spine:silent top-a:lost
+    b,b,,missing,,top-b:inconsistent
+    b,unplugged,,missing,,no_witness
+    unplugged,a,,missing,,no_witness
+    unplugged,b,,missing,,no_witness
+    unplugged,unplugged,,missing,,no_witness
+
+    """
+}
+
+type Few = Int where 0 <= it <= 4
+
+test "a minimum only takes away the whole rows that show less" (
+  reports: [(Coverage?, Few); 6],
+  min_bytes: Few,
+) {
+  switches: List<(Coverage, ByteCount)> = reports.map(((gap, bytes)) => (gap else :complete, bytes))
+  kept = table_for(switches, two_tops).lines().filter(line => {
+    cells = line.split(',').list()
+    not (cells[3] is "complete" | "substituted" and cells[2].to_int() is some(n) and n < min_bytes)
+  })
+
+  expect table_for(switches, two_tops, min_bytes) == kept.join("\n") + "\n"
+}
+
 type Side = Int where 0 <= it < 2
 type Sixth = Int where 0 <= it < 6
 
@@ -137,4 +184,7 @@ test "however traffic is shared among the routes, a figure is true, or is partia
   } else {
     expect status == "missing" and bytes is none
   }
+
+  // So a path with no row really did carry less than the minimum.
+  expect table_for(switches, two_tops, min_bytes: truth).lines().has(row)
 }
