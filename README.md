@@ -62,10 +62,12 @@ even in a `complete` row.
 To check a map, run `out/main --wiring demo/wiring.txt --witnesses`. It prints the header
 `from,to,witnesses`, and then a row for each path, such as `web,db,top-web top-db spines`. The
 witnesses are in order of preference, and there are none if the path has no route. It exits with 0, or
-with 2 for a bad map. It doesn't need `--listen` or `--out`, and doesn't use them if they're given.
+with 2 for a bad map. It doesn't need `--listen` or `--out`, and doesn't use them or `--min-bytes` if
+they're given.
 
 ## The tables
-The columns are `from,to,bytes,status,witness,gaps`, and every ordered pair of racks has a row.
+The columns are `from,to,bytes,status,witness,gaps`, and every ordered pair of racks has a row, unless
+`--min-bytes` leaves it out.
 
 | Status | Meaning |
 |-|-|
@@ -99,6 +101,16 @@ A run has a *jump* wherever two datagrams with consecutive numbers were sent mor
 apart, or number 0 was sent more than five minutes after the run started. That's what a switch shows
 if it boots in 1970 and then steps its clock. A step of five minutes or less isn't noticed, unless
 it makes the pause between two datagrams longer than that.
+
+## Leaving out quiet paths
+With `--min-bytes N`, a table leaves out each `complete` or `substituted` row whose `bytes` is less
+than N. So a path with no row carried less than N in that minute, by its witness's count. The other
+rows and their order don't change, and a minute with no rows left still gets a table with the header.
+N is a whole number of bytes, and the default of 0 leaves nothing out.
+
+**`partial` and `missing` rows always stay,** since those paths may have carried any amount. That
+includes paths with no route. So a table grows when paths have no whole witness, and can have every
+row, as for the minutes just before the worker started or the one in which it's stopped.
 
 ## Time and memory
 These were measured on a machine with four cores, with traffic on every path and on every route.

@@ -1,4 +1,4 @@
-// traffic --wiring FILE --listen HOST:PORT --out FOLDER [--wait DURATION]
+// traffic --wiring FILE --listen HOST:PORT --out FOLDER [--wait DURATION] [--min-bytes N]
 // traffic --wiring FILE --witnesses
 import cli
 import error
@@ -9,6 +9,7 @@ import unix { Stderr }
 import ./collector { Wait }
 import ./logs { Backlog, Unwritten }
 import ./publisher
+import ./tables { MinBytes }
 import ./wiring { Wiring }
 import ./witnesses
 import ./worker
@@ -19,7 +20,9 @@ data Options {
   listen: net.Address?,  // where the switches send their datagrams (required without --witnesses)
   out: cli.File?,        // the folder to publish the tables in (required without --witnesses)
   wait: Wait = 5m,       // how long after a minute ends to wait for its reports
-  witnesses: Bool,       // just print each path's witnesses
+  // leave out paths with fewer bytes in a minute, unless partial or missing
+  min_bytes: MinBytes = 0,
+  witnesses: Bool,  // just print each path's witnesses
 }
 
 Options is cli.Cli {
@@ -27,6 +30,7 @@ Options is cli.Cli {
   listen as "--listen HOST:PORT"
   out as "--out FOLDER"
   wait as "--wait DURATION"
+  min_bytes as "--min-bytes N"
 }
 
 // This holds what arrives while the worker is busy. The system may allow less.
@@ -77,7 +81,9 @@ fn start_and_run(options: Options, listen: net.Address, out: cli.File) -> u8 {
   }
 
   publisher.announce("listening on {listen}")
-  worker.run(socket, map, all, options.wait, folder) catch e { return io.report(1, "traffic: {e}") }
+  worker.run(socket, map, all, options.wait, options.min_bytes, folder) catch e {
+    return io.report(1, "traffic: {e}")
+  }
 
   0
 }

@@ -4,7 +4,7 @@ import io
 import tasks
 import time
 import ./minutes { Minute, start_of }
-import ./tables { ClosedMinute }
+import ./tables { ClosedMinute, MinBytes }
 import ./wiring { Wiring }
 import ./witnesses { Witnesses }
 
@@ -26,9 +26,17 @@ fn file_name(minute: Minute) -> Text {
 pub type Outcome = published | failed | disk_hung
 
 // Keeps trying until the table is saved. Once the task is canceled it tries at most once more.
-pub fn publish(folder: Path, closed: ClosedMinute, map: Wiring, witnesses: Witnesses) -> Outcome {
+pub fn publish(
+  folder: Path,
+  closed: ClosedMinute,
+  map: Wiring,
+  witnesses: Witnesses,
+  min_bytes: MinBytes,
+) -> Outcome {
   // What's saved is this minute's table, whole.
-  claim before io.save_new(_, contents, _) { contents == closed.expected_csv(map, witnesses, 0) }
+  claim before io.save_new(_, contents, _) {
+    contents == closed.expected_csv(map, witnesses, min_bytes)
+  }
 
   // It only counts as published once its name is safely on the disk.
   claim if result is :published { io.save_new returned _ or io.sync_parent returned _ }
@@ -36,7 +44,7 @@ pub fn publish(folder: Path, closed: ClosedMinute, map: Wiring, witnesses: Witne
   // A large table takes a while to write out, and datagrams keep arriving meanwhile.
   csv = tasks.uncanceled(
     forever,
-    () => cores.compute(() => Frozen.of(closed.to_csv(map, witnesses))),
+    () => cores.compute(() => Frozen.of(closed.to_csv(map, witnesses, min_bytes))),
   ) else panic("with no cancel and no deadline, the work is always finished")
 
   name = file_name(closed.minute)

@@ -10,7 +10,7 @@ import ./collector { Collector, Wait }
 import ./datagrams
 import ./minutes { Millis }
 import ./publisher
-import ./tables { ClosedMinute }
+import ./tables { ClosedMinute, MinBytes }
 import ./wiring { Wiring }
 import ./witnesses { Witnesses }
 
@@ -37,7 +37,14 @@ fn closed_minutes(take request: queue.Request<ClosedMinute>) -> queue.Response<C
 }
 
 // Works until the task is canceled, and then publishes what it has of the minutes that are open.
-pub fn run(socket: net.Socket, map: Wiring, witnesses: Witnesses, wait: Wait, folder: Path) {
+pub fn run(
+  socket: net.Socket,
+  map: Wiring,
+  witnesses: Witnesses,
+  wait: Wait,
+  min_bytes: MinBytes,
+  folder: Path,
+) {
   with Events = queue.Queue<Event>.new(max_waiting_events),
       ClosedMinutes = queue.Queue<ClosedMinute>.new(max_waiting_minutes) {
     // A cancel stops the first stage. Each of the others ends once it has emptied its queue.
@@ -47,7 +54,7 @@ pub fn run(socket: net.Socket, map: Wiring, witnesses: Witnesses, wait: Wait, fo
         queue.close(events)
       },
       () => tasks.uncanceled(forever, () => collect(map, witnesses, wait)),
-      () => publish_all(folder, map, witnesses),
+      () => publish_all(folder, map, witnesses, min_bytes),
     )
 
     if unpublished > 0 {
@@ -110,11 +117,14 @@ fn log_summary(edit state: Collector) {
 }
 
 // Returns how many tables had to be given up.
-fn publish_all(folder: Path, map: Wiring, witnesses: Witnesses) -> Int {
+fn publish_all(folder: Path, map: Wiring, witnesses: Witnesses, min_bytes: MinBytes) -> Int {
   var unpublished = 0, outcome = publisher.Outcome.published
   while tasks.uncanceled(forever, () => queue.pop(closed_minutes)) is :ok(closed) {
     // A worker that's stopping doesn't wait for a hung disk again with each table.
-    if outcome is not :disk_hung { outcome = publisher.publish(folder, closed, map, witnesses) }
+    if outcome is not :disk_hung {
+      outcome = publisher.publish(folder, closed, map, witnesses, min_bytes)
+    }
+
     if outcome is not :published { unpublished += 1 }
   }
 
