@@ -12,10 +12,10 @@ sys.path.insert(0, str(DEMO))
 
 
 @contextlib.contextmanager
-def worker(wiring, wait, stderr=None):
+def worker(wiring, wait, stderr=None, options=()):
     """Runs the block while the worker listens, and then stops it with SIGTERM."""
     command = [os.environ["PROGRAM"], "--wiring", wiring, "--out", "tables", "--wait", wait]
-    command += ["--listen", f"127.0.0.1:{PORT}"]
+    command += ["--listen", f"127.0.0.1:{PORT}", *options]
     with subprocess.Popen(command, stdout=subprocess.PIPE, stderr=stderr) as process:
         try:
             assert process.stdout.readline().startswith(b"listening")

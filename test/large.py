@@ -1,5 +1,9 @@
 #!/usr/bin/env python3
-"""Reports a minute of traffic between every pair of many racks, and checks each row."""
+"""Reports a minute of traffic between every pair of many racks, and checks each row.
+
+Then it reports the same traffic to a worker with --min-bytes.
+"""
+import shutil
 import socket
 import time
 
@@ -24,13 +28,11 @@ with open("wiring.txt", "w") as wiring:
         print(f"switch s{spine} {RACKS + spine}", file=wiring)
         print(f"link s{spine}", *(f"t{rack}" for rack in range(RACKS)), file=wiring)
 
-start = (int(time.time()) // 60 - 1) * 60_000
-end = start + 60_000
 hosts = [f"{subnet(rack)}.1" for rack in range(RACKS)]
 
 
-def datagrams_from(rack):
-    switch = Switch(rack, start)
+def datagrams_from(rack, start):
+    switch, end = Switch(rack, start), start + 60_000
     paths = [(rack, other) for other in range(RACKS)]
     paths += [(other, rack) for other in range(RACKS) if other != rack]
     flows = [(hosts[a], hosts[b], true_bytes(a, b), start, end) for a, b in paths]
@@ -40,15 +42,23 @@ def datagrams_from(rack):
 
 
 # Rack 0's switch is dead.
-with worker("wiring.txt", "3m"), socket.socket(socket.AF_INET, socket.SOCK_DGRAM) as out:
-    for rack in range(1, RACKS):
-        for datagram in datagrams_from(rack):
-            out.sendto(datagram, ("127.0.0.1", PORT))
-        wait_until_read()
+def rows_with(*options):
+    start = (int(time.time()) // 60 - 1) * 60_000
+    with worker("wiring.txt", "3m", options=options), socket.socket(type=socket.SOCK_DGRAM) as out:
+        for rack in range(1, RACKS):
+            for datagram in datagrams_from(rack, start):
+                out.sendto(datagram, ("127.0.0.1", PORT))
+            wait_until_read()
+    return table(start)[1:]
 
-rows = table(start)[1:]
+
+rows = rows_with()
 assert len(rows) == RACKS * RACKS and rows[0] == "r0,r0,,missing,,t0:silent", rows[0]
 for index in range(1, len(rows)):
     a, b = divmod(index, RACKS)
     source = f"complete,t{a}," if a != 0 else f"substituted,t{b},t0:silent"
     assert rows[index] == f"r{a},r{b},{true_bytes(a, b)},{source}", rows[index]
+
+# The counts rise down the table, so what's left is the missing row and the last ten racks' rows.
+shutil.rmtree("tables")
+assert rows_with("--min-bytes", str(true_bytes(RACKS - 10, 0))) == rows[:1] + rows[-10 * RACKS :]
