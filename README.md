@@ -138,8 +138,11 @@ often much less.
 - **One witness.** Given each path's witnesses, every byte of a table is as "The tables" describes. So
   a row's figure is the count of just the witness that it names, the first with the whole minute if
   there's one. A group's is never `complete` or `substituted` unless every member had the whole minute.
+- **Quiet paths.** Given the minimum, a table lacks just the `complete` and `substituted` rows that
+  would show less, and is otherwise the same. So a path only has no row if a witness had the whole
+  minute and counted less than the minimum. With a minimum of 0, every path has a row.
 - **Single switches first.** No group is preferred to a single switch, and the witnesses after a whole
-  one make no difference to a row.
+  one make no difference to a row, or to whether it's left out.
 - **No hidden gap.** A switch only has the whole minute if one run began by its start, no other is
   known to overlap it, and no record of it can still be lost, undecoded or on its way.
 - **No skipped time.** Nor does it have the whole minute if that run has a jump over any of it,
@@ -180,6 +183,7 @@ of their order, what `--witnesses` prints, accepting every valid header, reading
 scaling a record's fields, when a minute closes, that old datagrams are forgotten, what the log says
 and that none of it is lost while it's read, that collecting goes on while the disk fails or hangs,
 that stopping saves every open minute, and that nobody sees half a table after a crash or a full disk.
+So is that `--min-bytes` is read correctly, and is the minimum for every table that's saved.
 That every shortest route passes exactly one member of each witness is tested by listing the routes of
 small random maps. Two tests compare the tables with the truth: one plays random traffic past switches
 that lose, repeat, reorder and restart, and one shares it at random among a fabric's routes. The

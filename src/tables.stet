@@ -105,6 +105,17 @@ fn ClosedMinute.is_quiet(
 ) -> Bool {
   claim result == @is_left_out(path, candidates, min_bytes)
 
+  // Leaving a row out never hides a gap. Some witness saw all of the path's traffic, and saw less.
+  claim if result {
+    any witness in candidates {
+      (every switch in witness.members { @verdict_on(switch) is :complete })
+        and witness.members.sum(switch => @tally.bytes_in(View { path, switch })) < min_bytes
+    }
+  }
+
+  // With no minimum, every path has a row.
+  claim if min_bytes == 0 { not result }
+
   if min_bytes == 0 { return false }
   figure = @figure_for(path, candidates) else return false
   figure.status is not :partial and figure.bytes < min_bytes
@@ -317,4 +328,7 @@ pub proof fn later_witnesses_change_nothing(
 ) {
   require first.any(witness => closed.has_no_gap(witness))
   claim closed.expected_row(map, path, first + later) == closed.expected_row(map, path, first)
+  claim every min_bytes: Int {
+    closed.is_left_out(path, first + later, min_bytes) == closed.is_left_out(path, first, min_bytes)
+  }
 }
