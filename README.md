@@ -132,9 +132,9 @@ often much less.
 
 ## What's proved, and what's only tested
 **Proved:**
-- **Counted once.** When a minute closes, each member of a path's witnesses has a count for it that's
-  exactly that minute's shares of the records that were decoded from that switch for that path. No
-  datagram adds to it twice, however late it's repeated, and whatever the worker has forgotten since.
+- **Counted once.** When a minute closes, a switch's count for a path that it witnesses is exactly that
+  minute's share of its decoded records for that path. No datagram is counted twice, however late it's
+  repeated.
 - **One witness.** Given each path's witnesses, every byte of a table is as "The tables" describes. So
   a row's figure is the count of just the witness that it names, the first with the whole minute if
   there's one. A group's is never `complete` or `substituted` unless every member had the whole minute.
@@ -145,8 +145,8 @@ often much less.
   one make no difference to a row, or to whether it's left out.
 - **No hidden gap.** A switch only has the whole minute if one run began by its start, no other is
   known to overlap it, and no record of it can still be lost, undecoded or on its way.
-- **No skipped time.** Nor does it have the whole minute if that run has a jump over any of it,
-  whichever of its datagrams arrived, and in whatever order, so long as its times never go back.
+- **No skipped time.** A switch doesn't have the whole minute if its run has a jump over any of it. That
+  holds whichever datagrams arrived, and in whatever order, so long as the run's times never go back.
 - **Exact splitting.** A record's shares add up to its bytes, and each is within a byte of its
   minute's exact part. The shares of closed minutes are set aside as late, and never moved.
 - **No stale layout.** Records are only decoded by a layout from the same run of the same switch, as
@@ -154,20 +154,26 @@ often much less.
 - **Contradictions.** If a run gives a layout's id a second meaning, that id is never used again. If
   its numbers and times disagree, nothing more of it is decoded. Either way, the switch gives no
   figure for any open minute that the run had reported by then.
-- **The worker's clock.** Whatever it does, no count is dropped before its minute closes, and once
-  the minutes that are due have closed, every minute that's still to come is open. A minute that's
-  due is passed over just if it fell due ten minutes ago or more, and neither it nor a later one
-  has traffic.
+- **The worker's clock.** Whatever it does, a running worker drops no count before its minute closes.
+  Once the minutes that are due have closed, every minute that's still to come is open.
+- **Minutes with no table.** The minutes that are due are passed over just when no open minute has
+  traffic and the oldest fell due ten minutes ago or more. Then even the newest of them gets no table.
 - **Saving.** What's saved is a closed minute's whole table, by a call that never replaces a file.
 - **The log.** Every line that a running worker logs goes to a backlog, which never holds more than
   10,001 entries. That writing it out holds up nothing else is only tested.
 - **Checking a map.** With `--witnesses`, the program doesn't use the network, and only reads files.
 
 **Where the proofs stop:**
-- They take a switch at its word. If it leaves traffic out, has the wrong time with no jump to show
-  for it, or gives too short a `lag`, a wrong figure can be `complete`. The same goes for a restart
-  that it doesn't announce, unless datagrams whose numbers and times disagree arrive before the
-  minute closes. Two datagrams of a run with the same `sequence` and `sent` are taken for copies.
+- They take each datagram at its word, whoever sent it. So a wrong figure can be `complete`, or be left
+  out as quiet, if:
+  - a switch leaves traffic out, gives too short a `lag`, or has the wrong time with no jump to show for it
+  - a switch restarts without saying so, unless datagrams whose numbers and times disagree arrive before
+    the minute closes
+  - a datagram is cut short between records. A later one with the same run, `sequence` and `sent` is
+    taken for a copy, and ignored.
+- They don't show that stopping saves every count, and today it doesn't. Counts for minutes that haven't
+  begun by the worker's clock are dropped without warning, as when it has just been set back a few
+  minutes ([REVIEWS.md](REVIEWS.md), bug 1).
 - A contradiction is missed if the layout that reveals it is damaged, and may be if the datagram was
   sent in a closed minute. It's forgotten with its run, once that has sent nothing in the open
   minutes and another has sent later.
@@ -178,12 +184,17 @@ often much less.
   that return. They don't follow a datagram from the socket to the collector, or a closed minute
   through the queue to its file's name.
 
-**Only tested:** reading the wiring map, looking up racks and switches, finding the witnesses, the rest
-of their order, what `--witnesses` prints, accepting every valid header, reading a layout, reading and
-scaling a record's fields, when a minute closes, that old datagrams are forgotten, what the log says
-and that none of it is lost while it's read, that collecting goes on while the disk fails or hangs,
-that stopping saves every open minute, and that nobody sees half a table after a crash or a full disk.
-So is that `--min-bytes` is read correctly, and is the minimum for every table that's saved.
+**Only tested:**
+- **The map:** reading it, looking up racks and switches, finding the witnesses, their order apart from
+  single switches coming first, and what `--witnesses` prints.
+- **Datagrams:** accepting every valid header, reading a layout, reading and scaling a record's fields,
+  and forgetting old datagrams.
+- **Publishing:** when a minute closes, that collecting goes on while the disk fails or hangs, that
+  stopping saves every open minute that has begun, and that nobody sees half a table after a crash or a
+  full disk.
+- **`--min-bytes`:** that it's read correctly, and used for every table that's saved.
+- **The log:** what it says, and that none of it is lost while it's read.
+
 That every shortest route passes exactly one member of each witness is tested by listing the routes of
 small random maps. Two tests compare the tables with the truth: one plays random traffic past switches
 that lose, repeat, reorder and restart, and one shares it at random among a fabric's routes. The
