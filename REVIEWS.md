@@ -72,3 +72,87 @@ These follow the documents, but could hurt. I saw each one.
 - A second worker on the same port or through a link, a link that's changed while in use, a table's name
   that's already taken, a limit on file size, and SIGKILL during a save followed by a restart.
 - Standard output and error closed, full or sent to one file, and a worker paused for 12 minutes.
+
+## 2027-01-09, a second look, at dd7e55a
+Three more bugs. None of them gives a wrong figure. The code hasn't changed, so the two above are still
+open. The map is the same as above, unless another is given.
+
+### Bugs, worst first
+**1. Starting takes minutes if a wide fabric's map lacks a few of its links.**
+- Input: 1,000 racks with one top switch each, under 64 spines, with one uplink in twenty left out, as
+  when they're down or not yet cabled. This Python prints the map:
+
+      import random
+      random.seed(1)
+      for s in range(64): print(f"switch s{s} {10000 + s}")
+      for r in range(1000):
+          print(f"switch t{r} {r}\nrack r{r} 10.{r // 256}.{r % 256}.0/24\nlink r{r} t{r}")
+          print(f"link t{r}", *[f"s{s}" for s in range(64) if random.random() >= 0.05])
+
+- Right answer: the worker is listening within seconds. It takes 3 s with all of the links, which is a
+  larger map, and README.md gives 4 s for 1,000 racks.
+- What it did: out/main took 172 s to start listening, so each restart misses three minutes of reports.
+  `--witnesses` took 181 s in tmp/main, against 6 s with all of the links, and printed less.
+- With the same share left out, 32 spines took 28 s against 2 s, and a three-tier fabric of 968 racks
+  and 484 cores took 88 s against 6 s. With README.md's 16 spines it made no difference.
+
+**2. A clean stop exits with 101 if standard output is a terminal that has stopped being read.**
+- Input: give the worker a terminal that nobody reads, as under a stalled ssh session, and let it
+  publish some 600 tables, which is ten hours' worth. A long `--wait` gets there at once:
+
+      import pty, subprocess, time
+      reader, terminal = pty.openpty()
+      command = "tmp/main --wiring pair --listen 127.0.0.1:9412 --out tables --wait 11h"
+      worker = subprocess.Popen(command.split(), stdout=terminal)
+      time.sleep(1); worker.terminate(); print(worker.wait())
+
+- Right answer: 0. README.md says that the exit code is 0, or 1 if a table couldn't be saved, and
+  NOTES.md says that a line that can't be written in a second is just dropped.
+- What it did: it saved all 661 tables, wrote `The program couldn't write its standard output.` and
+  exited with 101. It's the same with the default `--wait` and a terminal that has room for 45 more
+  bytes. With one that's quite full from the start, as in test/stuck_logs.py, it exits with 0.
+
+**3. A lost datagram is marked `undecoded` if a later minute's report is waiting for its layout.**
+- Input: use the default `--wait`. ta starts as a minute begins, and sends the datagrams below, all with
+  a `lag` of 0. Stop the worker before that minute's wait is over.
+
+  | Number | Sent at | Contents |
+  |-|-|-|
+  | 0 | 0 s | Layout 1 |
+  | 1 | 30 s | 1,000 bytes from a to b. **It never arrives** |
+  | 2 | 50 s | 5,000 bytes from a to b, from 30 s on |
+  | 3 and 4 | 70 s and 130 s | Heartbeats |
+  | 5 | 200 s | A record in layout 2, which hasn't arrived yet |
+
+- Right answer: the first minute has `a,b,5000,partial,ta,ta:lost tb:silent`, as it does without number
+  5. `gaps` says what was wrong with the witness's minute, and all that arrived of that one was decoded.
+- What it did: `a,b,5000,partial,ta,ta:undecoded tb:silent`, which sends staff after a layout when the
+  network dropped a datagram. A damaged datagram in a later minute does the same. In the real-time runs
+  below, 232 of the 962 `undecoded` marks were of minutes that only lacked a lost datagram.
+
+### For the owner to decide
+These follow the documents, but could hurt. I saw each one.
+- **Should a table that's waiting for the disk take less memory?** With 1,000 racks, 20 million records
+  a minute and every save failing, memory went from 2.9 GB to 10.4 GB in nine minutes, though most of
+  the waiting tables had only 62,501 rows. At that rate a 24 GB machine is full in about 20 minutes, long
+  before the limit of 60 tables, and all that's waiting would be lost. I didn't run it that far.
+- **Should traffic that only other switches saw be logged?** Rack a is under a1 and a2, and b is under
+  tb. The links are a1 to tb, a2 to s, and s to tb. With the first one down, a2, s and tb each reported
+  6,000 bytes from a to b. The row was `a,b,0,complete,a1,` and with `--min-bytes 1000` there was none.
+  Nothing was logged. Straying traffic is an accepted gap, but here tb, a whole witness, had the figure.
+- **May tables be moved away as they appear?** I stopped a worker, moved its tables out of the folder and
+  started another. That one published an open minute again under the same name, with `a,b,,missing` where
+  the first had `a,b,6000,complete`. A job that moves tables to an archive would overwrite the true one.
+
+### What else I tried, and found right
+- Four workers for 18 minutes in real time, with waits from 5 s to 5 minutes, so that minutes closed and
+  were forgotten while reports came in. Their 1,000 switches had wrong clocks, restarts, jumps, long lags
+  and changes of layout, and datagrams were lost, damaged, delayed and repeated minutes later. Of 21,000
+  rows checked against a model that forgets nothing, only five differed apart from bug 3. Four were `lost`
+  after a switch set its clock back and its run was forgotten, which the owner has accepted. One was
+  rightly `inconsistent`, since I'd given two runs the same start.
+- Nine minutes of failing saves at full size, and then recovery. Every waiting table was saved, no
+  minute got a gap from it, and the memory was given back.
+- `nohup`, `timeout`, a terminal that's closed or paused by Ctrl-S, no standard streams at all, one core,
+  another time zone, and 1,441 tables with only 24 file descriptors.
+- Listening on `localhost` and `[::1]`, a rack of `::/0` beside IPv4 ones, and odd ways to write a subnet.
