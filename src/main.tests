@@ -586,6 +586,46 @@ test "stopping just after a leap logs the minutes that got no tables, and publis
   })
 }
 
+fn start_pair(port: Int = 8090) -> HostProcess {
+  process = start_command("--wiring pair --listen 127.0.0.1:{port} --out out")
+  wait(1s)
+  process
+}
+
+test "stopping after the clock was set back publishes the later minutes that have traffic" {
+  with_files(() => {
+    process = start_pair()
+    play_switch(1, 600)
+    wait(5s)
+    move_clock(0s - 4m)
+    wait(5s)
+    expect stop(process) == 0 and process.stderr() == ""
+    for minute in 0..10 { expect a_to_b("090{minute}") == "a,b,60000,complete,ta," }
+    expect a_to_b("0910") is none
+  })
+}
+
+test "stopping publishes the next minute if a fast switch has sent traffic, and not a heartbeat" {
+  with_files(() => {
+    process = start_pair()
+    var ta = Sender { id: 1, started: nine_o_clock }
+    send(ta, ta.layout(nine_o_clock))
+    wait_until(54)
+    (has_traffic, end) = (each(true, false), nine_o_clock + 63_000)
+    record = Record { from: 1, to: 2, bytes: 3000, start: end - 3000, end }
+    send(ta, if has_traffic { ta.records(end, [record]) } else { ta.heartbeat(end) })
+    wait(10ms)
+
+    expect stop(process) == 0 and process.stderr() == ""
+    expect a_to_b("0900") == "a,b,0,complete,ta," and a_to_b("0902") is none
+    if has_traffic {
+      expect a_to_b("0901") == "a,b,3000,partial,ta,ta:silent tb:silent"
+    } else {
+      expect a_to_b("0901") is none
+    }
+  })
+}
+
 test "while the disk is full, reports are still collected, and the tables follow later" {
   with_files(() => {
     process = start_worker()
