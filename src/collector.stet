@@ -218,6 +218,16 @@ fn Collector.start_again(edit self, now: Millis) {
 pub fn Collector.close_if_begun(edit self, now: Millis) -> ClosedMinute? {
   claim if result is some(closed) { @bears_out(closed) }
 
+  // No count is dropped, and none is left behind once there's nothing more to close.
+  claim every minute: Minute, view: View {
+    before = (old @tallies).bytes_in(minute, view)
+    if result is some(closed) and closed.minute == minute {
+      closed.tally.bytes_in(view) == before
+    } else {
+      before == 0 or (result is not none and @tallies.bytes_in(minute, view) == before)
+    }
+  }
+
   if take @close_if_due(now) is some(closed) { return closed }
   if start_of(@tallies.first_open) <= now { @close() } else { none }
 }

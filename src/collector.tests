@@ -193,6 +193,38 @@ test "shutting down closes each minute that has begun" {
   })
 }
 
+type SetBackSeconds = Int where 0 <= it < 420
+
+// The minutes from 95 are open, and the clock isn't set back so far that collecting begins again.
+test "shutting down closes the minutes that have begun or lead up to traffic, each just once" (
+  pieces: [Piece; 2],
+  set_back: SetBackSeconds,
+) {
+  now = start_of(100) + 59_999
+  records = pieces.map(piece => {
+    end = start_of(101) + 5000 - piece.ended * 32_500
+    bytes: u64 = if piece.has_bytes { 900 } else { 0 }
+    Record { ..conversation, bytes, start: end - piece.length * 5000, end }
+  })
+
+  map = wiring.parse(two_racks)
+  all = witnesses.find(map)
+  var collector = Collector.new(map, all, 5m, now), closed = List<Minute>()
+  var switch = Sender { id: 1, started: 0 }
+  collector.receive(switch.layout(0), now)
+  collector.receive(switch.records(start_of(101) + 5000, records), now)
+  stopped = now - set_back * 1000
+  while collector.close_if_begun(stopped) is some(each) { closed.push(each.minute) }
+
+  last_busy = records
+    .filter(record => record.bytes > 0)
+    .map(record => max(record.start, record.end - 1) / 60_000)
+    .max()
+  last = max(last_busy else 0, stopped / 60_000)
+  expect closed == List.filled_by(last + 1 - 95, index => 95 + index)
+  expect collector.take_log_lines() == []
+}
+
 // Returns the rows from a to b of the first four minutes, which are open until all has arrived.
 fn rows_after(arrivals: [List<u8>]) -> List<Text> {
   map = wiring.parse(two_racks)

@@ -751,6 +751,34 @@ test "stopping always ends, and saves each open minute or counts it as unpublish
   })
 }
 
+type LeapMinutes = Int where -20 <= it <= 20
+
+test "whatever the clock and the disk do, each counted byte is saved or its table is logged" (
+  leap: LeapMinutes,
+  is_stopped_at_once: Bool,
+  disk: DiskState,
+) {
+  with_files(() => {
+    process = start_pair()
+    play_switch(1, 200)
+    wait(1s)
+    disk.begin()
+    move_clock(1m * leap)
+    if not is_stopped_at_once { wait(2s) }
+    process.signal(:term)
+    expect process.wait_for_exit(5m) == if disk is :working { 0 } else { 1 }
+
+    DiskState.working.begin()
+    for minute, bytes in [60_000, 60_000, 60_000, 20_000] {
+      if a_to_b("090{minute}") is some(row) {
+        expect row.starts_with("a,b,{bytes},")
+      } else {
+        expect process.stderr().contains("couldn't publish 2027-03-01T090{minute}Z.csv")
+      }
+    }
+  })
+}
+
 test "whatever fails, a table is there in full or not at all, and stays as it was published" {
   with_files(() => {
     process = start_worker()
