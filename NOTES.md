@@ -25,6 +25,8 @@
 11. Groups change no row for which a single switch has the whole minute.
 12. Without `--min-bytes`, or with 0, every path has a row.
 13. `--min-bytes` only leaves rows out. The others are just as they'd be without it, in the same order.
+14. When a worker stops, every byte counted in an open minute has gone into that minute's table, or the
+    log names the table that wasn't saved.
 
 ## Other rules that a user would notice
 - The wiring map is read only at startup.
@@ -44,8 +46,9 @@
   it is ignored and logged. The switch is `inconsistent` in the run's open minutes and later ones.
 - Only the tables are saved. A worker that starts publishes each minute whose wait isn't over, with
   what it missed marked, and keeps any table that's already there. Older minutes get no table.
-- A minute has traffic if at least one byte has been counted in it. So after a leap of the clock, a
-  minute with only heartbeats, or with records that are still parked, may get no table.
+- A minute has traffic if at least one byte has been counted in it. So a minute with only heartbeats,
+  or with records that are still parked, may get no table after a leap of the clock, or if the worker
+  is stopped before it begins.
 - If the worker's clock is set back so far that the next minute is already closed, it publishes the
   open minutes up to the last with traffic, logs that, and goes on as if it had just started.
 - A save that fails, or hangs for 2 minutes, is tried again after 5 seconds. Collecting goes on

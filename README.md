@@ -20,9 +20,12 @@ The last command prints one row from each of three minutes:
     web,db,6000000,substituted,top-db,top-web:silent
 
 A minute's table is saved under a name like 2027-01-09T1005Z.csv once the minute has been over for
-`--wait`, which is `5m` unless you set it. SIGTERM, SIGHUP or Ctrl-C publishes the open minutes as
-they stand. The exit code is then 0, or 1 if a table couldn't be saved. It's 2 if the worker couldn't
-start. Refused datagrams and late bytes are summed up on standard error once a minute.
+`--wait`, which is `5m` unless you set it. Refused datagrams and late bytes are summed up on standard
+error once a minute.
+
+SIGTERM, SIGHUP or Ctrl-C publishes each open minute that has begun by the worker's clock, and then any
+later ones up to the last with traffic, marked as they stand. The exit code is then 0, or 1 if a table
+couldn't be saved, and the log names each of those. It's 2 if the worker couldn't start.
 
 If more than ten minutes fall due at once after the last one with traffic, as when the worker's
 clock leaps forward or it was paused, they get no tables, and the log says how many. A table that
@@ -156,6 +159,8 @@ often much less.
   figure for any open minute that the run had reported by then.
 - **The worker's clock.** Whatever it does, a running worker drops no count before its minute closes.
   Once the minutes that are due have closed, every minute that's still to come is open.
+- **Stopping.** Whatever the clock says, a worker that's stopping goes on closing minutes until every
+  count has left with its own minute.
 - **Minutes with no table.** The minutes that are due are passed over just when no open minute has
   traffic and the oldest fell due ten minutes ago or more. Then even the newest of them gets no table.
 - **Saving.** What's saved is a closed minute's whole table, by a call that never replaces a file.
@@ -171,9 +176,6 @@ often much less.
     the minute closes
   - a datagram is cut short between records. A later one with the same run, `sequence` and `sent` is
     taken for a copy, and ignored.
-- They don't show that stopping saves every count, and today it doesn't. Counts for minutes that haven't
-  begun by the worker's clock are dropped without warning, as when it has just been set back a few
-  minutes ([REVIEWS.md](REVIEWS.md), bug 1).
 - A contradiction is missed if the layout that reveals it is damaged, and may be if the datagram was
   sent in a closed minute. It's forgotten with its run, once that has sent nothing in the open
   minutes and another has sent later.
@@ -189,9 +191,9 @@ often much less.
   single switches coming first, and what `--witnesses` prints.
 - **Datagrams:** accepting every valid header, reading a layout, reading and scaling a record's fields,
   and forgetting old datagrams.
-- **Publishing:** when a minute closes, that collecting goes on while the disk fails or hangs, that
-  stopping saves every open minute that has begun, and that nobody sees half a table after a crash or a
-  full disk.
+- **Publishing:** when a minute closes, that collecting goes on while the disk fails or hangs, which
+  minutes with no traffic get tables on stopping, that each closed minute is then saved or named in the
+  log, and that nobody sees half a table after a crash or a full disk.
 - **`--min-bytes`:** that it's read correctly, and used for every table that's saved.
 - **The log:** what it says, and that none of it is lost while it's read.
 

@@ -26,6 +26,7 @@ pub type Collector {
   wait: Wait,
   reporters: List<Reporter>,  // One for each switch.
   tallies: Tallies,
+  is_closing_early: Bool = false,  // The worker is stopping, and all that was due has been closed.
   // These are since the last call of `take_log_lines`.
   problems: Problems,
   left_out: LeftOut = LeftOut {},
@@ -214,8 +215,8 @@ fn Collector.start_again(edit self, now: Millis) {
   }
 }
 
-// Closes the oldest open minute without waiting, if it has begun. This is for shutting down.
-pub fn Collector.close_if_begun(edit self, now: Millis) -> ClosedMinute? {
+// Closes the oldest open minute without waiting, if it has begun, or it or a later one has traffic.
+pub fn Collector.close_for_stop(edit self, now: Millis) -> ClosedMinute? {
   claim if result is some(closed) { @bears_out(closed) }
 
   // No count is dropped, and none is left behind once there's nothing more to close.
@@ -228,8 +229,10 @@ pub fn Collector.close_if_begun(edit self, now: Millis) -> ClosedMinute? {
     }
   }
 
-  if take @close_if_due(now) is some(closed) { return closed }
-  if start_of(@tallies.first_open) <= now { @close() } else { none }
+  // Once minutes have been closed ahead of the clock, it would seem to have been set back.
+  if not @is_closing_early and take @close_if_due(now) is some(closed) { return closed }
+  @is_closing_early = true
+  if start_of(@tallies.first_open) <= now or not @tallies.is_empty() { @close() } else { none }
 }
 
 fn Collector.close(edit self) -> ClosedMinute {

@@ -180,7 +180,7 @@ test "whatever the clock does, no figure is wrong, and later minutes are whole a
 
 test "shutting down just after a leap of years doesn't close the minutes in between" {
   with_collector(collector => {
-    expect collector.close_if_begun(1 << 40)?.minute == minute_of(1 << 40) - 1
+    expect collector.close_for_stop(1 << 40)?.minute == minute_of(1 << 40) - 1
   })
 }
 
@@ -188,7 +188,7 @@ test "shutting down closes each minute that has begun" {
   with_collector(collector => {
     var closed = List<Minute>()
     stopped = each(60_000, 61_000, 119_999)
-    while collector.close_if_begun(stopped) is some(each) { closed.push(each.minute) }
+    while collector.close_for_stop(stopped) is some(each) { closed.push(each.minute) }
     expect closed == [0, 1]
   })
 }
@@ -214,7 +214,7 @@ test "shutting down closes the minutes that have begun or lead up to traffic, ea
   collector.receive(switch.layout(0), now)
   collector.receive(switch.records(start_of(101) + 5000, records), now)
   stopped = now - set_back * 1000
-  while collector.close_if_begun(stopped) is some(each) { closed.push(each.minute) }
+  while collector.close_for_stop(stopped) is some(each) { closed.push(each.minute) }
 
   last_busy = records
     .filter(record => record.bytes > 0)

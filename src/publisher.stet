@@ -17,7 +17,7 @@ const max_save_time = 2m
 const max_print_time = 1s
 
 // Returns a name such as 2027-01-09T1005Z.csv.
-fn file_name(minute: Minute) -> Text {
+pub fn file_name(minute: Minute) -> Text {
   start = Moment.from_ms(start_of(minute))
   clock = time.time_of_day(start)
   "{time.date(start)}T{clock.hour.zero_pad(2)}{clock.minute.zero_pad(2)}Z.csv"

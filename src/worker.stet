@@ -92,6 +92,9 @@ fn listen(socket: net.Socket) {
 fn pass_on(take datagram: List<u8>?) -> Bool { queue.put(events, Event { at: now(), datagram }) }
 
 fn collect(map: Wiring, witnesses: Witnesses, wait: Wait) {
+  // It doesn't end while any count is left.
+  claim last Collector.close_for_stop returned none
+
   var state = Collector.new(map, witnesses, wait, now())
   while queue.pop(events) is :ok(event) {
     while take state.close_if_due(event.at) is some(closed) { hand_over(closed, edit state) }
@@ -103,7 +106,7 @@ fn collect(map: Wiring, witnesses: Witnesses, wait: Wait) {
   }
 
   stopped = now()
-  while take state.close_if_begun(stopped) is some(closed) { hand_over(closed, edit state) }
+  while take state.close_for_stop(stopped) is some(closed) { hand_over(closed, edit state) }
   queue.close(closed_minutes)
 }
 
@@ -121,7 +124,9 @@ fn publish_all(folder: Path, map: Wiring, witnesses: Witnesses, min_bytes: MinBy
   var unpublished = 0, outcome = publisher.Outcome.published
   while tasks.uncanceled(forever, () => queue.pop(closed_minutes)) is :ok(closed) {
     // A worker that's stopping doesn't wait for a hung disk again with each table.
-    if outcome is not :disk_hung {
+    if outcome is :disk_hung {
+      Log.line("couldn't publish {publisher.file_name(closed.minute)}: the disk had hung")
+    } else {
       outcome = publisher.publish(folder, closed, map, witnesses, min_bytes)
     }
 
