@@ -1,6 +1,7 @@
 // These tests run the real main on a simulated network, disk and clock, which starts at 09:00.
+import io
 import server/scenarios {
-  CommandResult, DiskFault, HostProcess, move_clock, power_loss, read_file, run_command,
+  CommandResult, DiskFault, HostProcess, main_host, move_clock, power_loss, read_file, run_command,
   set_disk_fault, start_command, udp_connect_to, wait, write_bytes, write_file,
 }
 import tasks
@@ -797,6 +798,75 @@ test "whatever fails, a table is there in full or not at all, and stays as it wa
     if was_announced { expect now is not none and now == seen }
     for csv in [seen, now] {
       if csv is some(text) { expect text.lines().size == 5 and text.ends_with("\n") }
+    }
+  })
+}
+
+type FolderChange = moved | removed | replaced
+
+fn FolderChange.make(self, new_name: Str = "old") {
+  main_host().run_function(() => {
+    {
+      if self is :removed { io.remove_tree("out") } else { io.rename("out", "./{new_name}") }
+      if self is :replaced { io.make_folders("out") }
+    } catch e {
+      panic("{e}")
+    }
+  })
+}
+
+fn tables_in(folder: Str) -> List<(Text, Text?)> {
+  names = main_host().run_function(() => io.list_names("./{folder}") catch _ { [] })
+  names.map(name => (copy name, read_file("{folder}/{name}")))
+}
+
+// Returns at 09:02, when the minutes up to 08:56 have been published.
+fn start_with_traffic() -> HostProcess {
+  process = start_pair()
+  report_until(60, 1, [in_first_minute(1, 2, 6000)])
+  wait_until(122)
+  process
+}
+
+const second_worker = "--wiring pair --listen 127.0.0.1:8091 --out out"
+
+test "a worker whose folder is moved, removed or replaced holds the new one, and saves there" {
+  with_files(() => {
+    process = start_with_traffic()
+    (change, saved) = (each(FolderChange.all), tables_in("out"))
+    expect saved.size == 2
+    change.make()
+    wait(5s)
+    second = start_pair(8091)
+    expect second.exit_code() == 2
+    expect second.stderr() == "traffic: another worker is publishing in out\n"
+
+    expect stop(process) == 0 and process.stderr() == ""
+    expect a_to_b("0900") == "a,b,6000,complete,ta," and a_to_b("0856") is none
+    if change is not :removed { expect tables_in("old") == saved }
+  })
+}
+
+test "if another worker gets the new folder first, nothing is saved there until it has gone" {
+  with_files(() => {
+    first = start_with_traffic()
+    first.signal(:stop)
+    FolderChange.moved.make()
+    second = start_command("{second_worker} --wait 1h")
+    wait(1s)
+    first.signal(:cont)
+    wait_until(190)
+    expect first.stderr()
+      .starts_with("couldn't publish 2027-03-01T0857Z.csv: another worker is publishing in out\n")
+
+    if each(true, false) {
+      expect stop(first) == 1 and first.stderr().contains("0900Z.csv: another worker is publishing")
+      expect a_to_b("0857") is none and a_to_b("0900") is none and second.exit_code() is none
+    } else {
+      second.signal(:kill)
+      wait(6s)
+      expect a_to_b("0857") is not none
+      expect stop(first) == 0 and a_to_b("0900") == "a,b,6000,complete,ta,"
     }
   })
 }
