@@ -4,6 +4,7 @@ import server/scenarios {
   CommandResult, DiskFault, HostProcess, main_host, move_clock, power_loss, read_file, run_command,
   set_disk_fault, start_command, udp_connect_to, wait, write_bytes, write_file,
 }
+import sim
 import tasks
 import ./senders { Order, Record, Sender, layout_body, two_racks, two_switches, two_tops }
 
@@ -804,10 +805,10 @@ test "whatever fails, a table is there in full or not at all, and stays as it wa
 
 type FolderChange = moved | removed | replaced
 
-fn FolderChange.make(self, new_name: Str = "old") {
+fn FolderChange.make(self) {
   main_host().run_function(() => {
     {
-      if self is :removed { io.remove_tree("out") } else { io.rename("out", "./{new_name}") }
+      if self is :removed { io.remove_tree("out") } else { io.rename("out", "old") }
       if self is :replaced { io.make_folders("out") }
     } catch e {
       panic("{e}")
@@ -868,5 +869,72 @@ test "if another worker gets the new folder first, nothing is saved there until 
       expect a_to_b("0857") is not none
       expect stop(first) == 0 and a_to_b("0900") == "a,b,6000,complete,ta,"
     }
+  })
+}
+
+// Takes the folder as another worker would, or returns none if it's held.
+fn rival_in(folder: Str) -> io.Lock? {
+  main_host().run_function(() => {
+    io.make_folders("./{folder}") catch e { panic("{e}") }
+    some(io.lock("./{folder}/", 0s)) catch _ { none }
+  })
+}
+
+test "whenever a rival takes the folder, nothing is saved there, and no table goes unaccounted for" {
+  with_files(() => {
+    process = start_worker()
+    wait(500ms)
+    operation = each(1..=60)
+    (exit_code, rival) = sim.pause_at_file_operation(
+      operation,
+      1m,
+      () => stop(process),
+      _ => {
+        FolderChange.moved.make()
+        rival_in("out")
+      },
+    )
+
+    if operation == 60 { expect rival is none }  // So no operation was left out.
+    if rival is none { return }
+    expect rival is some(some(_)) and tables_in("out") == []
+
+    saved = tables_in("old")
+    expect exit_code == if saved.size == 2 { 0 } else { 1 }
+    for name in ["2027-03-01T0859Z.csv", "2027-03-01T0900Z.csv"] {
+      expect saved.any(each => each.0 == name)
+        != process.stderr().contains("couldn't publish {name}: another worker is publishing in out")
+    }
+  })
+}
+
+type Activity = idle | retrying | saving | stopping
+type Tenths = Int where 0 <= it < 100
+
+test "whatever a worker is doing, it holds the folder that --out names within five seconds" (
+  change: FolderChange,
+  activity: Activity,
+  tenths: Tenths,
+) {
+  with_files(() => {
+    process = start_worker()
+    name = "2027-03-01T0859Z.csv"
+    if activity is :retrying { set_disk_fault(:full) }
+    if activity is :saving | :stopping { set_disk_fault(:stalled("out/{name}")) }
+    wait_until(32)
+    if activity is :stopping { process.signal(:term) }
+    wait(100ms * tenths)
+
+    change.make()
+    wait(5s)
+    expect process.exit_code() is none and rival_in("out") is none
+
+    // Once its save is over, it lets go of the old folder.
+    set_disk_fault(:ok)
+    wait(6s)
+    expect rival_in("old") is not none
+    if activity is not :stopping { process.signal(:term) }
+    expect process.wait_for_exit(1m) == 0 and a_to_b("0900") is not none
+    expect tables_in("old").size + tables_in("out").size == 2
   })
 }
