@@ -27,6 +27,7 @@
 13. `--min-bytes` only leaves rows out. The others are just as they'd be without it, in the same order.
 14. When a worker stops, every byte counted in an open minute has gone into that minute's table, or the
     log names the table that wasn't saved.
+15. A worker never saves in a folder that another worker holds.
 
 ## Other rules that a user would notice
 - The wiring map is read only at startup.
@@ -58,7 +59,10 @@
 - Standard output gets a line when the worker is listening, and one for each new table. A line that
   can't be written in a second is dropped, so while it's unread each table takes a second longer.
 - If standard error is a closed pipe or is on a full disk, it counts as unread, and is tried each second.
-- Only one worker at a time can publish in a folder.
+- The worker looks at what `--out` names each second and before each save, and logs nothing when that
+  changes. A table that's being saved just as the folder is moved goes with it, and the old folder is
+  let go once that save has ended.
+- If `--out` is a link that leads nowhere, its folder isn't made. Starting or saving fails.
 
 The owner has decided these:
 - **A group's counts are added up.** The switches on a path's shortest routes at one distance from

@@ -31,6 +31,12 @@ If more than ten minutes fall due at once after the last one with traffic, as wh
 clock leaps forward or it was paused, they get no tables, and the log says how many. A table that
 was published while the clock was wrong stays, and keeps the true one out.
 
+Only one worker at a time can publish in a folder, and a second is refused. If the folder is moved,
+removed or replaced, the worker holds the one that `--out` now names within five seconds, making it if
+need be, and saves there. Tables that were moved away aren't touched. **Another worker can get in
+sooner.** The first then saves nothing there while that one runs. Its saves fail, saying that another
+worker is publishing, and are tried again like any failed save.
+
 The worker goes on whether or not standard error is read. Up to 10,000 lines wait for a reader, and
 any more are dropped, with a line in their place that says how many. On stopping, it writes the rest
 for as long as they're being read, and gives them up once one has waited five seconds.
@@ -194,6 +200,7 @@ often much less.
 - **Publishing:** when a minute closes, that collecting goes on while the disk fails or hangs, which
   minutes with no traffic get tables on stopping, that each closed minute is then saved or named in the
   log, and that nobody sees half a table after a crash or a full disk.
+- **The folder:** that a worker only saves in one that it holds, and takes the new one after a move.
 - **`--min-bytes`:** that it's read correctly, and used for every table that's saved.
 - **The log:** what it says, and that none of it is lost while it's read.
 

@@ -7,11 +7,12 @@ import net
 import sockets
 import unix { Stderr }
 import ./collector { Wait }
+import ./folders { Holder, OutFolder }
 import ./logs { Backlog, Unwritten }
 import ./publisher
 import ./tables { MinBytes }
 import ./wiring { Wiring }
-import ./witnesses
+import ./witnesses { Witnesses }
 import ./worker
 
 // Merges switches' traffic summaries into a rack-to-rack table for each minute.
@@ -37,8 +38,21 @@ Options is cli.Cli {
 const socket_buffer_bytes = 32 << 20
 
 // A published table is never changed or removed, since `save_new` is the only way to write a file.
-claim never uses files except [io.save_new, io.sync_parent, io.make_folders, io.lock, io.read_text]
-claim never uses io.save_new except [publisher.publish]
+claim never uses files except [
+  io.Folder.save_new,
+  io.Folder.sync,
+  io.make_folders,
+  io.Folder.open_to_edit,
+  io.Folder.lock,
+  io.Folder.stat,
+  io.stat,
+  io.read_text,
+]
+
+claim never uses io.Folder.save_new except [publisher.publish]
+
+// Nothing is saved behind the back of the module that holds the folder's lock.
+claim never uses io.Folder.save_new except [folders.save]
 
 // The tasks share a core, so a line that nobody reads would stop them all. That's why `Log` isn't
 // in this list: every line, even a library's, has to go to the backlog.
@@ -68,13 +82,18 @@ fn start_and_run(options: Options, listen: net.Address, out: cli.File) -> u8 {
   if unrouted > 0 { Log.line("paths with no route: {unrouted}") }
 
   folder = out.path()
-  io.make_folders(folder)
-
-  // Two workers would each hear only some of the switches, and race to publish.
-  _lock = io.lock("{folder}/", 0s) catch io.Error { reason: :busy, .. } {
-    fail error.other("another worker is publishing in {out}")
+  with OutFolder = Holder.new() {
+    folders.hold_during(folder, () => listen_and_run(options, listen, folder, map, all))
   }
+}
 
+fn listen_and_run(
+  options: Options,
+  listen: net.Address,
+  folder: Path,
+  map: Wiring,
+  all: Witnesses,
+) -> u8 {
   socket = net.listen_udp(listen.host, listen.port)
   if Datagrams.set_option(socket, :receive_buffer, :number(socket_buffer_bytes)) is :failed(_) {
     Log.line("couldn't enlarge the socket's buffer, so bursts may be lost")

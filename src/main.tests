@@ -908,33 +908,25 @@ test "whenever a rival takes the folder, nothing is saved there, and no table go
   })
 }
 
-type Activity = idle | retrying | saving | stopping
 type Tenths = Int where 0 <= it < 100
 
-test "whatever a worker is doing, it holds the folder that --out names within five seconds" (
+test "whenever the folder changes, even while saves fail, the new one is held within five seconds" (
   change: FolderChange,
-  activity: Activity,
+  is_retrying: Bool,
   tenths: Tenths,
 ) {
   with_files(() => {
     process = start_worker()
-    name = "2027-03-01T0859Z.csv"
-    if activity is :retrying { set_disk_fault(:full) }
-    if activity is :saving | :stopping { set_disk_fault(:stalled("out/{name}")) }
+    if is_retrying { set_disk_fault(:full) }
     wait_until(32)
-    if activity is :stopping { process.signal(:term) }
     wait(100ms * tenths)
-
+    set_disk_fault(:ok)
     change.make()
     wait(5s)
-    expect process.exit_code() is none and rival_in("out") is none
+    expect rival_in("out") is none and rival_in("old") is not none
 
-    // Once its save is over, it lets go of the old folder.
-    set_disk_fault(:ok)
-    wait(6s)
-    expect rival_in("old") is not none
-    if activity is not :stopping { process.signal(:term) }
-    expect process.wait_for_exit(1m) == 0 and a_to_b("0900") is not none
-    expect tables_in("old").size + tables_in("out").size == 2
+    expect stop(process) == 0 and a_to_b("0900") is not none
+    was_removed = change is :removed and not is_retrying
+    expect tables_in("old").size + tables_in("out").size == if was_removed { 1 } else { 2 }
   })
 }

@@ -3,6 +3,7 @@ import cores
 import io
 import tasks
 import time
+import ./folders
 import ./minutes { Minute, start_of }
 import ./tables { ClosedMinute, MinBytes }
 import ./wiring { Wiring }
@@ -34,12 +35,12 @@ pub fn publish(
   min_bytes: MinBytes,
 ) -> Outcome {
   // What's saved is this minute's table, whole.
-  claim before io.save_new(_, contents, _) {
+  claim before io.Folder.save_new(_, _, contents, _, _) {
     contents == closed.expected_csv(map, witnesses, min_bytes)
   }
 
   // It only counts as published once its name is safely on the disk.
-  claim if result is :published { io.save_new returned _ or io.sync_parent returned _ }
+  claim if result is :published { io.Folder.save_new returned _ or io.Folder.sync returned _ }
 
   // A large table takes a while to write out, and datagrams keep arriving meanwhile.
   csv = tasks.uncanceled(
@@ -50,9 +51,10 @@ pub fn publish(
   name = file_name(closed.minute)
   loop {
     is_last_try = tasks.is_canceled()
-    is_new = tasks.uncanceled(max_save_time, () => save(folder, name, csv)) catch e {
+    is_new = tasks.uncanceled(max_save_time, () => folders.save(folder, name, csv)) catch e {
       Log.line("couldn't publish {name}: {e}")
-      if e is cores.Interrupted(_) and tasks.is_canceled() { return :disk_hung }
+      has_hung = e is cores.Interrupted(_) | tasks.CancelReason(_)
+      if has_hung and tasks.is_canceled() { return :disk_hung }
       if is_last_try { return :failed }
       _ = tasks.sleep(retry_delay)
       continue
@@ -66,19 +68,6 @@ pub fn publish(
 
     return :published
   }
-}
-
-// Returns false if the table was already there. A disk that hangs holds up only this task.
-fn save(folder: Path, name: Str, csv: Str) -> Bool {
-  cores.without_blocking(() => {
-    io.save_new("{folder}/{name}", csv) catch io.Error { reason: :exists, .. } {
-      // It's from an earlier worker, or from a try that failed before its name was on the disk.
-      io.sync_parent("{folder}/{name}")
-      return false
-    }
-
-    true
-  })
 }
 
 // A line that nobody reads is dropped. That isn't logged, since the log may be the same full pipe.

@@ -1,0 +1,134 @@
+// Keeps hold of the folder that --out names, even if that's moved, removed or replaced. Two workers
+// in one folder would each hear only some of the switches, and race to publish.
+import cores
+import error
+import io
+import semaphore
+import system
+import tasks
+
+const check_interval = 1s
+
+// A check that's stuck on a dead disk is given up, since --out may name another by then.
+const max_check_time = 2m
+
+const finished = tasks.Notify.new()
+
+// A lock stays with its folder when that's moved. So tables are saved through the open folder, and
+// never by its name, which may lead to another worker's by then.
+internal type Hold { folder: io.Folder, lock: io.Lock, identity: io.Stat }
+
+pub shared port OutFolder = Holder
+
+pub port type Holder {
+  // Only one task at a time may take a folder, or each could mistake the other for a second worker.
+  turns: semaphore.Semaphore,
+  identity: io.Stat? = none,
+  hold: Hold? = none,  // This is also none while a save has it.
+  is_finished: Bool = false,
+}
+
+pub fn Holder.new() -> Holder { Holder { turns: semaphore.Semaphore.new(1) } }
+
+internal fn Holder.handle_turn(edit self, request: semaphore.Request) -> semaphore.Response {
+  @turns.handle(request)
+}
+
+internal fn Holder.holds(self, folder: io.Stat) -> Bool {
+  @identity is some(held) and held.is_same_file(folder)
+}
+
+internal fn Holder.set(edit self, take hold: Hold?) {
+  @identity = hold?.identity
+  @hold = hold
+}
+
+internal fn Holder.lend(edit self) -> Hold? { @hold.take() }
+
+// If another folder has taken its place meanwhile, this one is let go.
+internal fn Holder.give_back(edit self, take hold: Hold) {
+  if @holds(hold.identity) { @hold = hold }
+}
+
+internal fn Holder.finish(edit self) {
+  @is_finished = true
+  finished.wake_all()
+}
+
+internal fn Holder.has_finished(self) -> Bool { @is_finished }
+
+unique type Finish {} cleanup OutFolder.finish()
+
+// Fails if the folder can't be taken. Otherwise it's kept until `work` ends, even after a cancel.
+pub fn hold_during<R, E>(out: Path, work: fn() -> R fails E) -> R {
+  tasks.uncanceled(forever, () => renew(out))
+  (outcome, _) = tasks.all(
+    () => {
+      _finish = Finish {}
+      work()
+    },
+    () => tasks.uncanceled(forever, () => tasks.cancel_when(() => keep(out), wait_to_finish)),
+  )
+
+  outcome
+}
+
+fn wait_to_finish() { _ = finished.wait_until(() => OutFolder.has_finished()) }
+
+// A check that fails isn't logged, since the next save will say why.
+fn keep(out: Path) {
+  while tasks.sleep(check_interval) is :woke {
+    tasks.limit_waits(max_check_time, () => in_turn(() => renew(out))) catch _ {}
+  }
+}
+
+fn in_turn<R: Any, E>(work: fn() -> R fails E | tasks.CancelReason) -> R {
+  semaphore.with_permit_from(request => OutFolder.handle_turn(request), work)
+}
+
+// Makes sure that the folder that's held is the one that `out` now names.
+fn renew(out: Path) {
+  named = cores.without_blocking(() => io.stat(out))
+  if named is some(folder) and OutFolder.holds(folder) { return }
+  OutFolder.set(none)
+  OutFolder.set(cores.without_blocking(() => Hold.new(out)))
+}
+
+fn Hold.new(out: Path) -> Hold {
+  claim if succeeds { io.Folder.lock returned _ }
+
+  io.make_folders(out)
+  folder = io.Folder.open_to_edit(out)
+  lock = folder.lock(0s) catch io.Error { reason: :busy, .. } {
+    fail error.other("another worker is publishing in {system.unquoted_line(folder.name)}")
+  }
+
+  identity = folder.stat() else fail folder.error("", :missing)
+  Hold { folder, lock, identity }
+}
+
+// Returns false if the table was already there. A disk that hangs holds up only this task.
+pub fn save(out: Path, name: Str, csv: Str) -> Bool {
+  hold = in_turn(() => {
+    renew(out)
+    OutFolder.lend() else panic("only one task saves")
+  })
+
+  is_new = cores.without_blocking(() => hold.save(name, csv)) catch e {
+    OutFolder.give_back(hold)
+    fail e
+  }
+
+  OutFolder.give_back(hold)
+  is_new
+}
+
+fn Hold.save(self, name: Str, csv: Str) -> Bool {
+  @folder.save_new(name, csv) catch io.Error { reason: :exists, .. } {
+    // It's from an earlier worker, or from a try that failed before its name was on the disk.
+    @folder.sync()
+    return false
+  }
+
+  true
+}
