@@ -231,6 +231,7 @@ test "a failed start gives its reason, after any line that came before" {
       ("--wiring twice --out tables", "already"),
       ("--wiring absent.txt --out tables", "absent.txt"),
       ("--wiring pair --out tables --wait 25h", "--wait"),
+      ("--wiring pair --out taken", "\"taken\": it isn't a folder"),
       ("--wiring unlinked --out taken/tables", "paths with no route: 5\ntraffic: \"taken"),
     )
 
@@ -329,6 +330,108 @@ test "--witnesses leaves out longer routes, and lists nothing for a path with no
     d,b,
     d,c,
     d,d,
+    """)
+}
+
+test "--witnesses gives each path just the spines that both of its racks reach" {
+  map = """
+    switch ta 1
+    switch tb 2
+    switch tc 3
+    switch s1 4
+    switch s2 5
+    switch s3 6
+    rack a 10.0.1.0/24
+    rack b 10.0.2.0/24
+    rack c 10.0.3.0/24
+    link a ta
+    link b tb
+    link c tc
+    link ta s1 s2 s3
+    link tb s1 s2
+    link tc s2 s3
+    group spines s1 s2 s3
+    group east s3 s2
+    """
+  expect_witnesses(map, """
+    from,to,witnesses
+    a,a,ta
+    a,b,ta tb s1+s2
+    a,c,ta tc east
+    b,a,tb ta s1+s2
+    b,b,tb
+    b,c,tb s2 tc
+    c,a,tc ta east
+    c,b,tc s2 tb
+    c,c,tc
+    """)
+}
+
+test "--witnesses goes through another rack's top switch if two racks share no spine" {
+  map = """
+    switch ta 1
+    switch tb 2
+    switch tc 3
+    switch s1 4
+    switch s2 5
+    switch s3 6
+    rack a 10.0.1.0/24
+    rack b 10.0.2.0/24
+    rack c 10.0.3.0/24
+    link a ta
+    link b tb
+    link c tc
+    link ta s1 s2
+    link tb s3
+    link tc s1 s2 s3
+    """
+  expect_witnesses(map, """
+    from,to,witnesses
+    a,a,ta
+    a,b,ta tc s3 tb s1+s2
+    a,c,ta tc s1+s2
+    b,a,tb s3 tc ta s1+s2
+    b,b,tb
+    b,c,tb s3 tc
+    c,a,tc ta s1+s2
+    c,b,tc s3 tb
+    c,c,tc
+    """)
+}
+
+test "--witnesses puts a group last only if the linked switches are both in it" {
+  map = """
+    switch a1 1
+    switch a2 2
+    switch b1 3
+    switch b2 4
+    switch c1 5
+    switch c2 6
+    switch s1 7
+    switch s2 8
+    switch s3 9
+    rack a 10.0.1.0/24
+    rack b 10.0.2.0/24
+    rack c 10.0.3.0/24
+    link a a1 a2
+    link b b1 b2
+    link c c1 c2
+    link s1 a1 a2 b1 b2
+    link s2 a1 a2 b1 b2 c1 c2
+    link s3 a1 a2 c1 c2
+    link s1 s2
+    """
+  expect_witnesses(map, """
+    from,to,witnesses
+    a,a,a1+a2
+    a,b,a1+a2 b1+b2 s1+s2
+    a,c,a1+a2 s2+s3 c1+c2
+    b,a,b1+b2 a1+a2 s1+s2
+    b,b,b1+b2
+    b,c,s2 b1+b2 c1+c2
+    c,a,c1+c2 s2+s3 a1+a2
+    c,b,s2 c1+c2 b1+b2
+    c,c,c1+c2
     """)
 }
 

@@ -1,0 +1,64 @@
+"""Writes the maps of fabrics that lack some links, and compares how long they take to start."""
+import os
+import random
+import resource
+import subprocess
+import tempfile
+
+from harness import PORT
+
+
+def rack_lines(rack, tops):
+    return [f"rack r{rack} 10.{rack // 256}.{rack % 256}.0/24", f"link r{rack} {' '.join(tops)}"]
+
+
+def two_tiers(racks, spines):
+    """Returns the fabric's switches, its uplinks by switch, and the rest of its lines."""
+    names = [f"s{spine}" for spine in range(spines)]
+    uplinks = {f"t{rack}": names for rack in range(racks)}
+    lines = [line for rack in range(racks) for line in rack_lines(rack, [f"t{rack}"])]
+    return names + list(uplinks), uplinks, lines + [f"group spines {' '.join(names)}"]
+
+
+def write_map(name, fabric, share_left_out):
+    switches, uplinks, lines = fabric
+    chance = random.Random(1)
+    with open(name, "w") as wiring:
+        for id, switch in enumerate(switches):
+            print("switch", switch, id, file=wiring)
+        for switch, above in uplinks.items():
+            if kept := [other for other in above if chance.random() >= share_left_out]:
+                print("link", switch, *kept, file=wiring)
+        print(*lines, sep="\n", file=wiring)
+
+
+def cpu_seconds(name, is_worker, limit):
+    """The time to start listening or to print the witnesses. It's cut off soon after the limit."""
+    options = ["--listen", f"127.0.0.1:{PORT}", "--out", tempfile.mkdtemp(dir=".")] if is_worker else ["--witnesses"]
+    with subprocess.Popen(
+        [os.environ["PROGRAM"], "--wiring", name, *options],
+        stdout=subprocess.PIPE if is_worker else subprocess.DEVNULL,
+        preexec_fn=lambda: resource.setrlimit(resource.RLIMIT_CPU, (int(limit) + 2,) * 2),
+    ) as process:
+        if is_worker:
+            has_worked = process.stdout.readline().startswith(b"listening")
+            os.kill(process.pid, 9)
+        _, status, usage = os.wait4(process.pid, 0)
+    seconds = usage.ru_utime + usage.ru_stime
+    assert seconds > limit or (has_worked if is_worker else status == 0), name
+    return seconds
+
+
+def expect_at_most_triple(title, fabric, share_left_out=0.05, modes=(True, False)):
+    write_map("whole.txt", fabric, 0)
+    write_map("sparse.txt", fabric, share_left_out)
+    for is_worker in modes:
+        # Other work on the machine can slow one run and not the other, so a miss is measured again.
+        for _ in range(3):
+            whole = cpu_seconds("whole.txt", is_worker, 120)
+            sparse = cpu_seconds("sparse.txt", is_worker, 3 * whole)
+            report = f"{title}, {'listening' if is_worker else '--witnesses'}: {sparse:.2f} s against {whole:.2f} s"
+            print(report, flush=True)
+            if sparse <= 3 * whole:
+                break
+        assert sparse <= 3 * whole, report
