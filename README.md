@@ -135,6 +135,11 @@ With two top switches, the worker takes about 4 s to start listening, and a heal
 Each switch's count for each path is kept until its minute is saved, which comes to about 1 GB a minute.
 So that's what each further minute of `--wait` costs, and each table that's waiting for the disk.
 
+A map that lacks a few links has a different group for nearly every path. With one uplink in twenty left
+out, 1,000 racks under 64 spines take 3.5 s and 450 MB to start, against 2.5 s and 70 MB with every link
+(test/missing_links.py). Three tiers with 968 racks and 484 cores take 10 s and 1.3 GB, against 8 s and
+100 MB (slow/three_tiers.py).
+
 No datagram was lost in the real-time run, but up to 1 MB of them waited in the socket's buffer. The
 worker asks for a large one, which Linux limits by `net.core.rmem_max`. That was 4 MB here, and is
 often much less.

@@ -36,10 +36,13 @@ pub fn find(map: Wiring) -> Witnesses {
   hops = map.uplinks.map(uplinks => hops_from(map, uplinks))
   var by_path = List<List<Frozen<Witness>>>(), known = Map<List<Switch>, Frozen<Witness>>()
   for from in hops {
+    level_links = links_at_one_distance(map, from)
     for to in hops {
       var found = List<Frozen<Witness>>()
       for members in on_routes_by_distance(from, to) {
-        found.push(known.get_or_insert_by(members, () => Frozen.of(Witness.new(map, members))))
+        found.push(
+          known.get_or_insert_by(members, () => Frozen.of(Witness.new(members, level_links, to)))
+        )
       }
 
       found.sort_by(witness => Int(witness.kind))
@@ -50,9 +53,12 @@ pub fn find(map: Wiring) -> Witnesses {
   Witnesses { rack_count: hops.size, by_path }
 }
 
-fn Witness.new(map: Wiring, members: [Switch]) -> Witness {
+// A map that lacks a few links has another group for nearly every path, so this has to be quick. A
+// member's neighbor is a member too just if it's as far from the sender and from the receiver.
+fn Witness.new(members: [Switch], level_links: [List<Switch>], to: Hops) -> Witness {
   if members.size == 1 { return Witness { members, kind: :single } }
-  is_linked = members.any(member => map.neighbors[Int(member)].any(other => members.has(other)))
+  is_linked =
+    members.any(member => level_links[Int(member)].any(other => to[Int(other)] == to[Int(member)]))
   Witness { members, kind: if is_linked { :linked_group } else { :unlinked_group } }
 }
 
@@ -89,12 +95,17 @@ pub fn Witnesses.write_csv<E>(self, map: Wiring, add: fn([u8]) fails E) {
 fn hops_from(map: Wiring, uplinks: [Switch]) -> Hops {
   var hops: Hops = List.filled(map.neighbors.size, none)
   var waiting = Deque<(Switch, Size)>()
-  for switch in uplinks { waiting.push_back((switch, 0)) }
+  for switch in uplinks {
+    hops[Int(switch)] = 0
+    waiting.push_back((switch, 0))
+  }
 
   while waiting.pop_front() is some((switch, distance)) {
-    if hops[Int(switch)] is not none { continue }
-    hops[Int(switch)] = distance
-    for neighbor in map.neighbors[Int(switch)] { waiting.push_back((neighbor, distance + 1)) }
+    for neighbor in map.neighbors[Int(switch)] {
+      if hops[Int(neighbor)] is not none { continue }
+      hops[Int(neighbor)] = distance + 1
+      waiting.push_back((neighbor, distance + 1))
+    }
   }
 
   hops
@@ -115,4 +126,9 @@ fn on_routes_by_distance(from: Hops, to: Hops) -> List<List<Switch>> {
 
   on_a_route.sort_by(((distance, _)) => distance)
   on_a_route.chunks_by(((distance, _)) => distance).map(tied => tied.map(((_, switch)) => switch))
+}
+
+// For each switch, its neighbors that are just as far from the rack.
+fn links_at_one_distance(map: Wiring, hops: Hops) -> List<List<Switch>> {
+  List.filled_by(hops.size, at => map.neighbors[at].filter(other => hops[Int(other)] == hops[at]))
 }
