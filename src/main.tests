@@ -163,6 +163,38 @@ test "when each rack has one top switch, the spines only stand in after both" {
   with_files(() => { expect row_when([("a1", a1), ("b1", b1)], map) == row })
 }
 
+test "a lost datagram isn't blamed on a later minute's undecoded one, unless the minute needs that" {
+  (is_cut_short, is_lagging) = each((false, false), (true, false), (false, true))
+  with_files(() => {
+    process = start_pair()
+    var ta = Sender { id: 1, started: nine_o_clock }
+    record = Record { from: 1, to: 2, bytes: 1000, start: nine_o_clock, end: nine_o_clock + 30_000 }
+    send(ta, ta.layout(nine_o_clock))
+    _ = ta.records(record.end, [record])
+
+    wait_until(200)
+    second = Record { ..record, bytes: 5000, start: record.end, end: nine_o_clock + 50_000 }
+    send(ta, ta.records(second.end, [second]))
+    send(ta, ta.heartbeat(nine_o_clock + 70_000, lag: if is_lagging { 20_000 } else { 0 }))
+    send(ta, ta.heartbeat(nine_o_clock + 130_000, lag: if is_lagging { 80_000 } else { 0 }))
+    if not is_cut_short { ta.layout_id = 2 }
+    end = nine_o_clock + 200_000
+    var last = ta.records(end, [Record { ..record, start: end - 1000, end }])
+    if is_cut_short { _ = last.pop() }
+    send(ta, last)
+
+    wait_until(240)
+    expect stop(process) == 0
+    if is_lagging {
+      expect a_to_b("0900") == "a,b,5000,partial,ta,ta:undecoded tb:silent"
+    } else {
+      expect a_to_b("0900") == "a,b,5000,partial,ta,ta:lost tb:silent"
+      expect a_to_b("0901") == "a,b,0,complete,ta,"
+      expect a_to_b("0902") == "a,b,,missing,,ta:undecoded tb:silent"
+    }
+  })
+}
+
 test "a datagram that's refused is logged, and the worker carries on" {
   with_files(() => {
     process = start_worker()
