@@ -133,3 +133,50 @@ test "a jump leaves a gap even if its run was forgotten before it" {
   _ = reporter.deliver([rebooted.heartbeat(690_000), rebooted.heartbeat(780_000)])
   expect reporter.coverage(11) == :lost and reporter.coverage(12) == :complete
 }
+
+type Fate = decoded | lost | damaged | without_layout
+type Steps = Int where 0 <= it <= 4
+type Lateness = Int where 0 <= it <= 2
+
+// Its pause and its lag are in steps of 20 s, so they often meet a minute's edge. It arrives just
+// before the minute `lateness` is closed.
+data Sending { fate: Fate, pause: Steps, lag: Steps, lateness: Lateness, rank: u8 }
+
+test "a gap is undecoded just if the minute needs an undecoded datagram, and else one was lost" (
+  sendings: [Sending; 8],
+) {
+  var switch = Sender { id: 7, started: 0 }, reporter = Reporter.new(), problems = Problems.new()
+  _ = reporter.deliver([switch.layout(0)])
+
+  var times = List<Int>(), reported = List<Int>(), sent = List<List<u8>>()
+  for sending in sendings {
+    now = (times.last() else 0) + sending.pause * 20_000
+    lag = min(sending.lag * 20_000, now)
+    times.push(now)
+    reported.push(now - lag)
+    switch.layout_id = if sending.fate is :without_layout { 2 } else { 1 }
+    sent.push(switch.records(now, [], lag) + if sending.fate is :damaged { [0] } else { [] })
+  }
+
+  order = List
+    .filled_by(8, at => at)
+    .filter(at => sendings[at].fate is not :lost)
+    .sorted_by(at => sendings[at].rank)
+  for minute in 0..=times[7] / 60_000 {
+    _ = reporter.deliver(order.filter(at => sendings[at].lateness == minute).map(at => sent[at]))
+    reporter.forget_before(minute, edit problems)
+    verdict = reporter.coverage(minute)
+
+    (start, end) = (minute * 60_000, minute * 60_000 + 60_000)
+    arrived = order.filter(at => sendings[at].lateness <= minute)
+    if not arrived.any(at => reported[at] >= end) { continue }
+    needs_undecoded = arrived.any(at => {
+      sendings[at].fate is not :decoded
+        and times[at] >= start
+        and not arrived.any(lower => lower < at and reported[lower] >= end)
+    })
+
+    expect (verdict is :undecoded) == needs_undecoded
+    if verdict is :lost { expect arrived.size < 8 }
+  }
+}
