@@ -101,10 +101,13 @@ same gap, which is then written once, as in `s1+s2:silent`. It's `no_witness` if
 | `silent` | Nothing that it sent after the minute has arrived |
 | `behind` | It hadn't finished reporting the minute. A longer `--wait` may help |
 | `restarted` | It restarted before it had reported the minute, or wasn't running yet |
-| `undecoded` | A report is damaged, or its layout hasn't arrived |
+| `undecoded` | A datagram that the minute needs is damaged, or its layout hasn't arrived. Another may be lost too |
 | `lost` | A datagram never arrived, perhaps because the worker wasn't running |
 | `skipped` | It would have had the whole minute, but its times jumped over some of it |
 | `inconsistent` | It contradicted itself, so its count may be wrong either way, and isn't used |
+
+A minute doesn't need a datagram if a lower-numbered one of that run has arrived with `sent - lag` at or
+after the minute's end.
 
 A run has a *jump* wherever two datagrams with consecutive numbers were sent more than five minutes
 apart, or number 0 was sent more than five minutes after the run started. That's what a switch shows

@@ -163,6 +163,17 @@ proof fn is_within(
   prove datagram.sequence <= stretch.last
 }
 
+// Returns true if a stretch that ends below this number has reported up to the minute's end.
+pub fn Receipts.reports_past(self, minute: Minute, below: u32) -> Bool {
+  claim if result {
+    any each in @history {
+      each.sequence < below and each.reported_until >= end_of(minute)
+    }
+  }
+
+  @stretches.any(stretch => stretch.last < below and end_of(minute) <= stretch.until)
+}
+
 // Forgets the stretches that can't matter to this minute or a later one. The last of the old ones
 // may still matter, since a delayed datagram could join it to the next.
 pub fn Receipts.forget_before(edit self, minute: Minute) {

@@ -14,7 +14,7 @@ pub type Coverage =
   | silent        // Nothing that it sent after the minute has arrived.
   | behind        // It's been heard from since, but hadn't finished reporting the minute.
   | restarted     // No one run lasted for the whole minute and reported it.
-  | undecoded     // Something that it sent since the minute began couldn't be decoded.
+  | undecoded     // A datagram that may hold some of the minute couldn't be decoded.
   | lost          // A datagram that may have held some of the minute never arrived.
   | skipped       // Nothing is missing, but its clock jumped over some of the minute.
 
@@ -142,7 +142,7 @@ pub fn Reporter.coverage(self, minute: Minute) -> Coverage {
     return :complete
   }
 
-  if run.has_undecoded() { :undecoded } else { :lost }
+  if run.has_undecoded_for(minute) { :undecoded } else { :lost }
 }
 
 // Forgets what can't matter to this minute or a later one. The run that was heard last is always

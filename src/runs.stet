@@ -223,7 +223,12 @@ fn Run.take_records(edit self, datagram: Datagram, edit problems: Problems) -> L
   [report]
 }
 
-pub fn Run.has_undecoded(self) -> Bool { not @parked.is_empty() }
+// Returns true if the minute needs a parked datagram. If it doesn't need the lowest-numbered one,
+// it needs none of the others.
+pub fn Run.has_undecoded_for(self, minute: Minute) -> Bool {
+  lowest = @parked.keys().min() else return false
+  not @receipts.reports_past(minute, below: lowest)
+}
 
 // Returns true if this minute may hold records that the run has since put in doubt.
 pub fn Run.is_doubted(self, minute: Minute) -> Bool {

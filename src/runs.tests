@@ -18,6 +18,8 @@ fn Bench.deliver(edit self, bytes: [u8]) -> List<Int> {
   reports.flat_map(report => report.flows.map(flow => Int(flow.volume.bytes)))
 }
 
+fn Run.has_undecoded(self) -> Bool { not @parked.is_empty() }
+
 test "records wait for their layout" {
   var bench = Bench.new()
   layout = bench.sender.layout(0, sampling_rate: 10)
