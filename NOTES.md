@@ -58,6 +58,8 @@
   2 minutes, the rest are given up too. A second Ctrl-C ends the worker at once.
 - Standard output gets a line when the worker is listening, and one for each new table. A line that
   can't be written in a second is dropped, so while it's unread each table takes a second longer.
+  A terminal or a TCP socket may get just the start of such a line, and the next one then follows it.
+  Those get each line a byte at a time, so a log line that goes to the same place can interrupt one.
 - If standard error is a closed pipe or is on a full disk, it counts as unread, and is tried each second.
 - The worker looks at what `--out` names each second and before each save, and logs nothing when that
   changes. A table that's being saved just as the folder is moved goes with it, and the old folder is

@@ -25,7 +25,8 @@ error once a minute.
 
 SIGTERM, SIGHUP or Ctrl-C publishes each open minute that has begun by the worker's clock, and then any
 later ones up to the last with traffic, marked as they stand. The exit code is then 0, or 1 if a table
-couldn't be saved, and the log names each of those. It's 2 if the worker couldn't start.
+couldn't be saved, and the log names each of those. It's 2 if the worker couldn't start. Whether
+standard output is read makes no difference to it.
 
 If more than ten minutes fall due at once after the last one with traffic, as when the worker's
 clock leaps forward or it was paused, they get no tables, and the log says how many. A table that

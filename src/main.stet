@@ -4,11 +4,12 @@ import cli
 import error
 import io
 import net
-import sockets
-import unix { Stderr }
+import sockets { Sockets }
+import unix { Stderr, Terminal }
 import ./collector { Wait }
 import ./folders { Holder, OutFolder }
 import ./logs { Backlog, Unwritten }
+import ./outputs { Output }
 import ./publisher
 import ./tables { MinBytes }
 import ./wiring { Wiring }
@@ -58,10 +59,11 @@ claim never uses io.Folder.save_new except [folders.save]
 // in this list: every line, even a library's, has to go to the backlog.
 fn serve(options: Options, listen: net.Address, out: cli.File) -> u8
     uses files, network, tasks, Clock, Random, Timer, Datagrams.set_option, Exec.standard_stream,
-      Log.implement, Stderr, Stdout {
+      Log.implement, Sockets.local_address, Stderr, Stdout, Terminal.is_terminal {
   claim never uses Stderr except [logs.write]
   claim never uses Console except [io.write_stdout]
   claim never uses Stdout except [io.write_stdout]
+  claim never uses io.write_stdout except [Output.announce]
 
   with Log, Unwritten = Backlog.new() {
     logs.write_during(() => start_and_run(options, listen, out))
@@ -99,8 +101,9 @@ fn listen_and_run(
     Log.line("couldn't enlarge the socket's buffer, so bursts may be lost")
   }
 
-  publisher.announce("listening on {listen}")
-  worker.run(socket, map, all, options.wait, options.min_bytes, folder) catch e {
+  output = Output.new()
+  output.announce("listening on {listen}")
+  worker.run(socket, map, all, options.wait, options.min_bytes, folder, output) catch e {
     return io.report(1, "traffic: {e}")
   }
 

@@ -5,6 +5,7 @@ import tasks
 import time
 import ./folders
 import ./minutes { Minute, start_of }
+import ./outputs { Output }
 import ./tables { ClosedMinute, MinBytes }
 import ./wiring { Wiring }
 import ./witnesses { Witnesses }
@@ -13,9 +14,6 @@ const retry_delay = 5s
 
 // A disk that takes this long over one minute's table could never keep up, so it counts as hung.
 const max_save_time = 2m
-
-// How long a reader of standard output may hold up the next table.
-const max_print_time = 1s
 
 // Returns a name such as 2027-01-09T1005Z.csv.
 pub fn file_name(minute: Minute) -> Text {
@@ -29,6 +27,7 @@ pub type Outcome = published | failed | disk_hung
 // Keeps trying until the table is saved. Once the task is canceled it tries at most once more.
 pub fn publish(
   folder: Path,
+  output: Output,
   closed: ClosedMinute,
   map: Wiring,
   witnesses: Witnesses,
@@ -61,16 +60,11 @@ pub fn publish(
     }
 
     if is_new {
-      announce("published {name}")
+      output.announce("published {name}")
     } else {
       Log.line("kept {name}, which was already there")
     }
 
     return :published
   }
-}
-
-// A line that nobody reads is dropped. That isn't logged, since the log may be the same full pipe.
-pub fn announce(line: Str) {
-  tasks.uncanceled(max_print_time, () => io.write_stdout("{line}\n")) catch _ {}
 }

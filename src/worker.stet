@@ -9,6 +9,7 @@ import tasks
 import ./collector { Collector, Wait }
 import ./datagrams
 import ./minutes { Millis }
+import ./outputs { Output }
 import ./publisher
 import ./tables { ClosedMinute, MinBytes }
 import ./wiring { Wiring }
@@ -44,6 +45,7 @@ pub fn run(
   wait: Wait,
   min_bytes: MinBytes,
   folder: Path,
+  output: Output,
 ) {
   with Events = queue.Queue<Event>.new(max_waiting_events),
       ClosedMinutes = queue.Queue<ClosedMinute>.new(max_waiting_minutes) {
@@ -54,7 +56,7 @@ pub fn run(
         queue.close(events)
       },
       () => tasks.uncanceled(forever, () => collect(map, witnesses, wait)),
-      () => publish_all(folder, map, witnesses, min_bytes),
+      () => publish_all(folder, output, map, witnesses, min_bytes),
     )
 
     if unpublished > 0 {
@@ -120,14 +122,20 @@ fn log_summary(edit state: Collector) {
 }
 
 // Returns how many tables had to be given up.
-fn publish_all(folder: Path, map: Wiring, witnesses: Witnesses, min_bytes: MinBytes) -> Int {
+fn publish_all(
+  folder: Path,
+  output: Output,
+  map: Wiring,
+  witnesses: Witnesses,
+  min_bytes: MinBytes,
+) -> Int {
   var unpublished = 0, outcome = publisher.Outcome.published
   while tasks.uncanceled(forever, () => queue.pop(closed_minutes)) is :ok(closed) {
     // A worker that's stopping doesn't wait for a hung disk again with each table.
     if outcome is :disk_hung {
       Log.line("couldn't publish {publisher.file_name(closed.minute)}: the disk had hung")
     } else {
-      outcome = publisher.publish(folder, closed, map, witnesses, min_bytes)
+      outcome = publisher.publish(folder, output, closed, map, witnesses, min_bytes)
     }
 
     if outcome is not :published { unpublished += 1 }
