@@ -1,11 +1,7 @@
 # Notes
 
 ## Open questions
-- **Should `--min-bytes` leave out `partial` and `missing` rows too?** The ticket leaves out each path
-  with fewer than N bytes counted, but also says that a path with no row is read as one that carried
-  less than N. A path with a gap may have carried any amount, so rule 5 wins, and those rows stay.
-  That includes a path with no route, whose traffic is never counted. The cost is that tables grow
-  again when no witness is whole, up to their full size for the minutes before a worker started.
+None.
 
 ## Rules that must always hold
 1. Traffic on the shortest routes is counted once in any given minute, however many switches saw it.
@@ -51,7 +47,8 @@
   or with records that are still parked, may get no table after a leap of the clock, or if the worker
   is stopped before it begins.
 - If the worker's clock is set back so far that the next minute is already closed, it publishes the
-  open minutes up to the last with traffic, logs that, and goes on as if it had just started.
+  open minutes up to the last with traffic, logs that, and goes on as if it had just started. So it
+  may then publish a minute again whose table has been moved away.
 - A save that fails, or hangs for 2 minutes, is tried again after 5 seconds. Collecting goes on
   meanwhile, until 60 tables are waiting.
 - Stopping takes as long as the open minutes take to save, with one try for each. If a save hangs for
@@ -67,6 +64,7 @@
 - If `--out` is a link that leads nowhere, its folder isn't made. Starting or saving fails.
 
 The owner has decided these:
+- **`partial` and `missing` rows always stay under `--min-bytes`,** including paths with no route.
 - **A group's counts are added up.** The switches on a path's shortest routes at one distance from
   the sender are a witness together. Single switches are preferred, then groups with no link between
   members, then the rest. Traffic that strays from those routes can be missed or counted twice.

@@ -25,8 +25,8 @@ error once a minute.
 
 SIGTERM, SIGHUP or Ctrl-C publishes each open minute that has begun by the worker's clock, and then any
 later ones up to the last with traffic, marked as they stand. The exit code is then 0, or 1 if a table
-couldn't be saved, and the log names each of those. It's 2 if the worker couldn't start. Whether
-standard output is read makes no difference to it.
+couldn't be saved, and the log names each of those. It's 2 if the worker couldn't start. The code
+doesn't depend on whether standard output is read.
 
 If more than ten minutes fall due at once after the last one with traffic, as when the worker's
 clock leaps forward or it was paused, they get no tables, and the log says how many. A table that
@@ -45,6 +45,14 @@ for as long as they're being read, and gives them up once one has waited five se
 These lines can still wait for a reader: the reason for a failed start, and the runtime's own
 messages, such as a crash's. So can every line if standard error is a file on a disk that hangs, or
 if the system won't give the worker a second descriptor for it.
+
+**Take care:**
+- Tables can reach gigabytes when a large group's members have different gaps, since each row then
+  lists them one by one.
+- Failing saves can fill memory before 60 tables are waiting, which is when collecting would pause.
+- Stopping publishes even if nothing was heard, and those `missing` rows keep out the next worker's
+  tables for the same minutes.
+- A table that's moved away before its wait is over may be published again by the next worker.
 
 ## The wiring map
 [demo/wiring.txt](demo/wiring.txt) is an example. A name has to be declared before it's linked or
@@ -203,7 +211,7 @@ often much less.
 
 **Only tested:**
 - **The map:** reading it, looking up racks and switches, finding the witnesses, their order apart from
-  single switches coming first, and what `--witnesses` prints.
+  single switches coming first, how long that takes, and what `--witnesses` prints.
 - **Datagrams:** accepting every valid header, reading a layout, reading and scaling a record's fields,
   and forgetting old datagrams.
 - **Publishing:** when a minute closes, that collecting goes on while the disk fails or hangs, which
@@ -211,6 +219,7 @@ often much less.
   log, and that nobody sees half a table after a crash or a full disk.
 - **The folder:** that a worker only saves in one that it holds, and takes the new one after a move.
 - **`--min-bytes`:** that it's read correctly, and used for every table that's saved.
+- **Standard output:** that the exit code doesn't depend on how much of it is read.
 - **The log:** what it says, and that none of it is lost while it's read.
 
 That every shortest route passes exactly one member of each witness is tested by listing the routes of

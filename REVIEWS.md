@@ -1,5 +1,7 @@
 # Reviews
 
+The five bugs below have since been fixed. README.md and NOTES.md say what holds today.
+
 ## 2027-01-09, at 2db3811
 Two bugs. In the examples, the map has the racks a and b under the linked switches ta and tb.
 
