@@ -1,8 +1,9 @@
-import ./senders { Order, Record, Sender, two_racks, two_switches }
+import ./maps { line_of_three, line_of_two }
+import ./senders { Order, Record, Sender }
 
 // The collector starts at 1:00, and waits for a minute.
 fn with_collector(scene: fn(edit Collector)) {
-  map = wiring.parse(two_racks)
+  map = wiring.parse(line_of_three)
   all = witnesses.find(map)
   var collector = Collector.new(map, all, 1m, 60_000)
   scene(edit collector)
@@ -97,7 +98,7 @@ test "after any leap, the minutes up to the last with traffic get tables, and at
     Record { ..conversation, bytes, start: end - piece.length * 30_000, end }
   })
 
-  map = wiring.parse(two_racks)
+  map = wiring.parse(line_of_three)
   all = witnesses.find(map)
   var collector = Collector.new(map, all, 1m * wait, now), closed = List<Minute>()
   collector.hear_from(1, now, records)
@@ -149,7 +150,7 @@ test "whatever the clock does, no figure is wrong, and later minutes are whole a
   errors: [ClockError; 6],
 ) {
   first = 10_000_000
-  map = wiring.parse(two_racks)
+  map = wiring.parse(line_of_three)
   all = witnesses.find(map)
   var collector = Collector.new(map, all, 1m, start_of(first) + errors[0].ms)
   var switch = Sender { id: 1, started: start_of(first) }, previous = List<u8>()
@@ -207,7 +208,7 @@ test "shutting down closes the minutes that have begun or lead up to traffic, ea
     Record { ..conversation, bytes, start: end - piece.length * 5000, end }
   })
 
-  map = wiring.parse(two_racks)
+  map = wiring.parse(line_of_three)
   all = witnesses.find(map)
   var collector = Collector.new(map, all, 5m, now), closed = List<Minute>()
   var switch = Sender { id: 1, started: 0 }
@@ -227,7 +228,7 @@ test "shutting down closes the minutes that have begun or lead up to traffic, ea
 
 // Returns the rows from a to b of the first four minutes, which are open until all has arrived.
 fn rows_after(arrivals: [List<u8>]) -> List<Text> {
-  map = wiring.parse(two_racks)
+  map = wiring.parse(line_of_three)
   all = witnesses.find(map)
   var collector = Collector.new(map, all, 5m, 0), rows = List<Text>()
   for bytes in arrivals { collector.receive(bytes, 300_000) }
@@ -312,7 +313,7 @@ const ten_o_clock = 1_803_895_200_000
 
 // Returns the rows from a to b of the minutes from 10:00, which are open until all has arrived.
 fn rows_from_ten(arrivals: [List<u8>], count: Size) -> List<Text> {
-  map = wiring.parse(two_switches)
+  map = wiring.parse(line_of_two)
   all = witnesses.find(map)
   now = ten_o_clock + 600_000
   var collector = Collector.new(map, all, 10m, now), rows = List<Text>()
@@ -452,7 +453,7 @@ fn tables_for(traffic: [Conversation], accidents: [Accident], wait: Wait) -> Lis
   arrivals.sort_by(arrival => arrival.at)
   arrivals.push(Arrival { at: 600_000, bytes: [] })
 
-  map = wiring.parse(two_racks)
+  map = wiring.parse(line_of_three)
   all = witnesses.find(map)
   var collector = Collector.new(map, all, wait, 0), csvs = List<Text>()
   for arrival in arrivals {

@@ -6,7 +6,8 @@ import server/scenarios {
 }
 import sim
 import tasks
-import ./senders { Order, Record, Sender, layout_body, two_racks, two_switches, two_tops }
+import ./maps { line_of_three, line_of_two, paired_fabric }
+import ./senders { Order, Record, Sender, layout_body }
 
 with scenarios
 
@@ -17,7 +18,7 @@ fn with_files(scene: fn()) {
   scenarios.run(
     main,
     autostart: false,
-    files: [("map", two_racks), ("pair", two_switches), ("bad", "\nrack a")],
+    files: [("map", line_of_three), ("pair", line_of_two), ("bad", "\nrack a")],
     scene,
   )
 }
@@ -87,7 +88,7 @@ fn play_minute(id: u32, usual_bytes: u64, conduct: Conduct) {
   if conduct is :contradicts_itself { send(switch, switch.layout(end, sampling_rate: 100)) }
 }
 
-// The switches of `two_tops`, in order of id. The sums differ a little, as sampled counts do.
+// The switches of `paired_fabric`, in order of id. The sums differ a little, as sampled counts do.
 const usual_reports: [(Str, u64); 6] = [
   ("a1", 4000),
   ("a2", 2000),
@@ -98,7 +99,7 @@ const usual_reports: [(Str, u64); 6] = [
 ]
 
 // The six switches report at the same time. Those that aren't listed have the whole minute.
-fn row_when(unusual: [(Str, Conduct)], map: Str = two_tops) -> Text {
+fn row_when(unusual: [(Str, Conduct)], map: Str = paired_fabric) -> Text {
   write_file("map", map)
   _ = start_worker()
   _ = tasks.map([0, 1, 2, 3, 4, 5], index => {
@@ -128,7 +129,7 @@ test "the first group whose members all have the whole minute gives the figure" 
 
 test "the spines are preferred to two top switches that are linked" {
   with_files(() => {
-    expect row_when([], "{two_tops}\nlink a1 a2") == "a,b,6100,complete,spines,"
+    expect row_when([], "{paired_fabric}\nlink a1 a2") == "a,b,6100,complete,spines,"
   })
 }
 
@@ -153,7 +154,7 @@ test "with no whole group, the largest sum is marked as partial" {
 }
 
 test "when each rack has one top switch, the spines only stand in after both" {
-  map = two_tops.replace("link a a1 a2", "link a a1").replace("link b b1 b2", "link b b1")
+  map = paired_fabric.replace("link a a1 a2", "link a a1").replace("link b b1 b2", "link b b1")
   (a1, b1, row): (Conduct, Conduct, Str) = each(
     (:reports(6000), :reports(6200), "a,b,6000,complete,a1,"),
     (:silent, :reports(6200), "a,b,6200,substituted,b1,a1:silent"),
@@ -249,15 +250,15 @@ test "it refuses to start with a bad map, or beside another worker" {
 
 test "it refuses to start if two groups have the same members" {
   with_files(() => {
-    write_file("map", "{two_tops}\ngroup again s2 s1\n")
+    write_file("map", "{paired_fabric}\ngroup again s2 s1\n")
     expect run_command(arguments) == refusal("map: line 14: those members already have a name")
   })
 }
 
 test "a failed start gives its reason, after any line that came before" {
   with_files(() => {
-    write_file("twice", "{two_switches}\nrack c 10.0.1.0/24\n")
-    write_file("unlinked", "{two_switches}\nrack c 10.0.3.0/24\n")
+    write_file("twice", "{line_of_two}\nrack c 10.0.1.0/24\n")
+    write_file("unlinked", "{line_of_two}\nrack c 10.0.3.0/24\n")
     write_file("taken", "a file\n")
     (options, reason) = each(
       ("--wiring twice --out tables", "already"),
@@ -313,7 +314,7 @@ test "--witnesses lists single switches first, and a group's members as they wer
 }
 
 test "--witnesses shows groups by name, and a linked one last" {
-  map = two_tops.replace("spines s1 s2", "spines s2 s1")
+  map = paired_fabric.replace("spines s1 s2", "spines s2 s1")
     + "\nlink a1 a2\ngroup pair-a a1 a2\ngroup too-many b1 b2 s1\n"
   csv = """
     from,to,witnesses
@@ -469,7 +470,7 @@ test "--witnesses puts a group last only if the linked switches are both in it" 
 
 test "--witnesses refuses a bad map" {
   with_files(() => {
-    write_file("map", "{two_tops}\ngroup pair-a a1 a2\ngroup mixed b1 b\n")
+    write_file("map", "{paired_fabric}\ngroup pair-a a1 a2\ngroup mixed b1 b\n")
     expect run_command("--wiring map --witnesses")
       == refusal("map: line 15: a group's members have to be switches")
     expect run_command("--wiring none --witnesses") == refusal(`"none": no such file or folder`)
@@ -526,7 +527,7 @@ test "--min-bytes has to be a whole number that isn't negative" {
 
 test "--witnesses accepts --min-bytes, and still lists every path" {
   csv = "from,to,witnesses\na,a,ta\na,b,ta tb\nb,a,tb ta\nb,b,tb"
-  expect_witnesses(two_switches, csv, "--min-bytes 1000")
+  expect_witnesses(line_of_two, csv, "--min-bytes 1000")
 }
 
 fn start_with(map: Str, options: Str) -> HostProcess {
@@ -565,7 +566,7 @@ test "--min-bytes leaves out the paths with less, whether a table is due or is s
   )
 
   with_files(() => {
-    process = start_with(two_switches, options)
+    process = start_with(line_of_two, options)
     report_until(60, 1, [in_first_minute(1, 2, 6000), in_first_minute(2, 1, 1100)])
     report_until(60, 2, [
       in_first_minute(1, 2, 6200),
@@ -596,7 +597,7 @@ test "--min-bytes can be as large as a figure" {
   (min_bytes, pieces, bytes): (Str, Size, u64) =
     each(("5000000000", 1, 5_000_000_000), ("18446744073709551616", 4, 1 << 62))
   with_files(() => {
-    _ = start_with(two_switches, "--min-bytes {min_bytes}")
+    _ = start_with(line_of_two, "--min-bytes {min_bytes}")
     report_until(60, 1, List.filled(pieces, in_first_minute(1, 2, bytes)))
     report_until(
       60,
@@ -615,7 +616,10 @@ test "--min-bytes goes by a group's sum, even if the group is a substitute" {
   )
 
   with_files(() => {
-    _ = start_with(two_tops.replace("group spines s1 s2", "link a1 a2"), "--min-bytes {min_bytes}")
+    _ = start_with(
+      paired_fabric.replace("group spines s1 s2", "link a1 a2"),
+      "--min-bytes {min_bytes}",
+    )
     report_until(60, 3, [in_first_minute(1, 2, 400), in_first_minute(2, 1, 600)])
     report_until(60, 4, [in_first_minute(1, 2, 700), in_first_minute(2, 1, 600)])
     for id in [u32(1), 2, 6] { report_until(60, id, []) }
@@ -626,7 +630,7 @@ test "--min-bytes goes by a group's sum, even if the group is a substitute" {
 
 test "a minute that's cut short by stopping doesn't look quiet" {
   with_files(() => {
-    process = start_with(two_switches, "--min-bytes 1000")
+    process = start_with(line_of_two, "--min-bytes 1000")
     report_until(5, 1, [Record { ..in_first_minute(1, 2, 500), end: nine_o_clock + 5000 }])
     wait(1s)
     expect stop(process) == 0

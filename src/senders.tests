@@ -60,43 +60,3 @@ pub fn Sender.records(edit self, sent: Int, records: [Record], lag: Int = 0) -> 
 
   @datagram(2, sent, lag, body)
 }
-
-// Racks 1 and 2, joined by switches 1, 2 and 3 in a line.
-pub const two_racks = """
-  switch top-a 1
-  switch spine 2
-  switch top-b 3
-  rack a 10.0.1.0/24
-  rack b 10.0.2.0/24
-  link spine top-a top-b
-  link a top-a
-  link b top-b
-  """
-
-// The same racks, joined by just the switches 1 and 2.
-pub const two_switches = """
-  switch ta 1
-  switch tb 2
-  rack a 10.0.1.0/24
-  rack b 10.0.2.0/24
-  link a ta
-  link b tb
-  link ta tb
-  """
-
-// The same racks, each with two top switches, under two spines.
-pub const two_tops = """
-  switch a1 1
-  switch a2 2
-  switch b1 3
-  switch b2 4
-  switch s1 5
-  switch s2 6
-  rack a 10.0.1.0/24
-  rack b 10.0.2.0/24
-  link a a1 a2
-  link b b1 b2
-  link s1 a1 a2 b1 b2
-  link s2 a1 a2 b1 b2
-  group spines s1 s2
-  """

@@ -1,5 +1,5 @@
+import ./maps { paired_fabric }
 import ./minutes { ByteCount, Volume }
-import ./senders { two_tops }
 import ./tallies { Tallies }
 
 const in_a_line = """
@@ -84,7 +84,7 @@ test "a gap that a group shares is written once, and its members' counts still a
     (:lost, 1),
     (:behind, 2),
   ]
-  expect a_to_b(switches, two_tops)
+  expect a_to_b(switches, paired_fabric)
     == "a,b,70,partial,a1+a2,a1+a2:lost s1:lost s2:behind b1+b2:inconsistent"
 }
 
@@ -97,7 +97,7 @@ test "a group that saw nothing gives no figure, even if one member has the whole
     (:inconsistent, 9),
     (:complete, 0),
   ]
-  expect a_to_b(switches, two_tops) == "a,b,,missing,,a2:skipped s1:inconsistent b1+b2:silent"
+  expect a_to_b(switches, paired_fabric) == "a,b,,missing,,a2:skipped s1:inconsistent b1+b2:silent"
 }
 
 test "a whole figure below the minimum is left out, whatever the other witnesses saw" {
@@ -135,12 +135,12 @@ test "a minimum only takes away the whole rows that show less" (
   min_bytes: Few,
 ) {
   switches: List<(Coverage, ByteCount)> = reports.map(((gap, bytes)) => (gap else :complete, bytes))
-  kept = table_for(switches, two_tops).lines().filter(line => {
+  kept = table_for(switches, paired_fabric).lines().filter(line => {
     cells = line.split(',').list()
     not (cells[3] is "complete" | "substituted" and cells[2].to_int() is some(n) and n < min_bytes)
   })
 
-  expect table_for(switches, two_tops, min_bytes) == kept.join("\n") + "\n"
+  expect table_for(switches, paired_fabric, min_bytes) == kept.join("\n") + "\n"
 }
 
 type Side = Int where 0 <= it < 2
@@ -174,7 +174,7 @@ test "however traffic is shared among the routes, a figure is true, or is partia
   }
 
   truth = streams.sum(stream => Int(stream.bytes))
-  row = a_to_b(switches, two_tops)
+  row = a_to_b(switches, paired_fabric)
   cells = row.split(',').list()
   (bytes, status) = (cells[2].to_int(), cells[3])
   if [0, 2, 4].any(at => switches[at].0 is :complete and switches[at + 1].0 is :complete) {
@@ -186,5 +186,5 @@ test "however traffic is shared among the routes, a figure is true, or is partia
   }
 
   // So a path with no row really did carry less than the minimum.
-  expect table_for(switches, two_tops, min_bytes: truth).lines().has(row)
+  expect table_for(switches, paired_fabric, min_bytes: truth).lines().has(row)
 }
