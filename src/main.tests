@@ -11,20 +11,21 @@ import ./senders { Order, Record, Sender, layout_body }
 
 with scenarios
 
-const arguments = "--wiring map --listen 127.0.0.1:8090 --out out --wait 30s"
 const nine_o_clock = 1_803_891_600_000
 
-fn with_files(scene: fn()) {
-  scenarios.run(
-    main,
-    autostart: false,
-    files: [("map", line_of_three), ("pair", line_of_two), ("bad", "\nrack a")],
-    scene,
-  )
+// Runs the scene on a machine that has this wiring map in the file `map`.
+fn with_map(map: Str, scene: fn()) {
+  scenarios.run(main, autostart: false, files: [("map", map)], scene)
 }
 
-fn start_worker() -> HostProcess {
-  process = start_command(arguments)
+// A worker's command line.
+fn arguments(options: Str = "", map: Str = "map", out: Str = "out", port: Int = 8090) -> Text {
+  "--wiring {map} --listen 127.0.0.1:{port} --out {out} {options}".trim()
+}
+
+// Returns a second later, once it's listening.
+fn start_worker(options: Str = "") -> HostProcess {
+  process = start_command(arguments(options))
   wait(1s)
   expect process.stdout().starts_with("listening on 127.0.0.1:8090")
   process
@@ -55,8 +56,8 @@ fn play_switch(id: u32, until: Int) {
 fn a_to_b(time: Str) -> Text? { (try read_file("out/2027-03-01T{time}Z.csv")).lines()[2] }
 
 test "switches report at the same time, and each one that dies is replaced by the next" {
-  with_files(() => {
-    process = start_worker()
+  with_map(line_of_three, () => {
+    process = start_worker("--wait 30s")
     _ = tasks.all(() => play_switch(1, 80), () => play_switch(2, 140), () => play_switch(3, 200))
     wait_until(269)
     expect a_to_b("0903") is none
@@ -99,9 +100,8 @@ const usual_reports: [(Str, u64); 6] = [
 ]
 
 // The six switches report at the same time. Those that aren't listed have the whole minute.
-fn row_when(unusual: [(Str, Conduct)], map: Str = paired_fabric) -> Text {
-  write_file("map", map)
-  _ = start_worker()
+fn row_when(unusual: [(Str, Conduct)]) -> Text {
+  _ = start_worker("--wait 30s")
   _ = tasks.map([0, 1, 2, 3, 4, 5], index => {
     (name, bytes) = usual_reports[index]
     conduct = unusual.first_where(each => each.0 == name)?.1 else :reports(bytes)
@@ -124,12 +124,12 @@ test "the first group whose members all have the whole minute gives the figure" 
     ),
   )
 
-  with_files(() => { expect row_when(unusual) == row })
+  with_map(paired_fabric, () => { expect row_when(unusual) == row })
 }
 
 test "the spines are preferred to two top switches that are linked" {
-  with_files(() => {
-    expect row_when([], "{paired_fabric}\nlink a1 a2") == "a,b,6100,complete,spines,"
+  with_map("{paired_fabric}\nlink a1 a2", () => {
+    expect row_when([]) == "a,b,6100,complete,spines,"
   })
 }
 
@@ -148,7 +148,7 @@ test "with no whole group, the largest sum is marked as partial" {
     ),
   )
 
-  with_files(() => {
+  with_map(paired_fabric, () => {
     expect row_when(unusual + [("a2", :silent), ("s1", :silent)]) == row
   })
 }
@@ -161,13 +161,13 @@ test "when each rack has one top switch, the spines only stand in after both" {
     (:silent, :silent, "a,b,6100,substituted,spines,a1:silent b1:silent"),
   )
 
-  with_files(() => { expect row_when([("a1", a1), ("b1", b1)], map) == row })
+  with_map(map, () => { expect row_when([("a1", a1), ("b1", b1)]) == row })
 }
 
 test "a lost datagram isn't blamed on a later minute's undecoded one, unless the minute needs that" {
   (is_cut_short, is_lagging) = each((false, false), (true, false), (false, true))
-  with_files(() => {
-    process = start_pair()
+  with_map(line_of_two, () => {
+    process = start_worker()
     var ta = Sender { id: 1, started: nine_o_clock }
     record = Record { from: 1, to: 2, bytes: 1000, start: nine_o_clock, end: nine_o_clock + 30_000 }
     send(ta, ta.layout(nine_o_clock))
@@ -197,8 +197,8 @@ test "a lost datagram isn't blamed on a later minute's undecoded one, unless the
 }
 
 test "a datagram that's refused is logged, and the worker carries on" {
-  with_files(() => {
-    process = start_worker()
+  with_map(line_of_three, () => {
+    process = start_worker("--wait 30s")
     send(Sender { id: 1, started: 0 }, "nonsense")
     play_switch(1, 100)
     expect process.stderr() == "1 datagram not in this format\n"
@@ -207,8 +207,8 @@ test "a datagram that's refused is logged, and the worker carries on" {
 }
 
 test "a datagram may have 9,000 bytes, and a longer one counts as lost" {
-  with_files(() => {
-    _ = start_worker()
+  with_map(line_of_three, () => {
+    _ = start_worker("--wait 30s")
     wait_until(60)
     var switch = Sender { id: 1, started: nine_o_clock }
     (size, end) = (each(9000, 9002), nine_o_clock + 60_000)
@@ -235,47 +235,45 @@ fn refusal(message: Str) -> CommandResult {
 }
 
 test "it refuses to start with a bad map, or beside another worker" {
-  with_files(() => {
-    expect run_command(arguments.replace("map", "none"))
-      == refusal(`"none": no such file or folder`)
-    expect run_command(arguments.replace("map", "bad"))
+  with_map(line_of_three, () => {
+    write_file("bad", "\nrack a")
+    expect run_command(arguments(map: "none")) == refusal(`"none": no such file or folder`)
+    expect run_command(arguments(map: "bad"))
       == refusal("bad: line 2: {wiring.Mistake.unknown_line.message}")
-    expect run_command(arguments.replace("30s", "0s")).exit_code == 2
+    expect run_command(arguments("--wait 0s")).exit_code == 2
 
-    _ = start_worker()
-    expect run_command(arguments) == refusal("another worker is publishing in out")
-    expect run_command(arguments.replace("out out", "out other")).exit_code == 2
+    _ = start_worker("--wait 30s")
+    expect run_command(arguments()) == refusal("another worker is publishing in out")
+    expect run_command(arguments(out: "other")).exit_code == 2
   })
 }
 
 test "it refuses to start if two groups have the same members" {
-  with_files(() => {
-    write_file("map", "{paired_fabric}\ngroup again s2 s1\n")
-    expect run_command(arguments) == refusal("map: line 14: those members already have a name")
+  with_map("{paired_fabric}\ngroup again s2 s1\n", () => {
+    expect run_command(arguments()) == refusal("map: line 14: those members already have a name")
   })
 }
 
 test "a failed start gives its reason, after any line that came before" {
-  with_files(() => {
+  with_map(line_of_two, () => {
     write_file("twice", "{line_of_two}\nrack c 10.0.1.0/24\n")
     write_file("unlinked", "{line_of_two}\nrack c 10.0.3.0/24\n")
     write_file("taken", "a file\n")
-    (options, reason) = each(
-      ("--wiring twice --out tables", "already"),
-      ("--wiring absent.txt --out tables", "absent.txt"),
-      ("--wiring pair --out tables --wait 25h", "--wait"),
-      ("--wiring pair --out taken", "\"taken\": it isn't a folder"),
-      ("--wiring unlinked --out taken/tables", "paths with no route: 5\ntraffic: \"taken"),
+    (command, reason): (Text, Str) = each(
+      (arguments(map: "twice"), "already"),
+      (arguments(map: "absent.txt"), "absent.txt"),
+      (arguments("--wait 25h"), "--wait"),
+      (arguments(out: "taken"), "\"taken\": it isn't a folder"),
+      (arguments(map: "unlinked", out: "taken/tables"), "paths with no route: 5\ntraffic: \"taken"),
     )
 
-    failed = run_command("{options} --listen 127.0.0.1:8090")
+    failed = run_command(command)
     expect failed.exit_code == 2 and failed.stdout == "" and failed.stderr.contains(reason)
   })
 }
 
 fn expect_witnesses(map: Str, csv: Str, options: Str = "") {
-  with_files(() => {
-    write_file("map", map)
+  with_map(map, () => {
     expect run_command("--wiring map {options} --witnesses")
       == CommandResult { exit_code: 0, stdout: "{csv}\n" }
   })
@@ -469,8 +467,7 @@ test "--witnesses puts a group last only if the linked switches are both in it" 
 }
 
 test "--witnesses refuses a bad map" {
-  with_files(() => {
-    write_file("map", "{paired_fabric}\ngroup pair-a a1 a2\ngroup mixed b1 b\n")
+  with_map("{paired_fabric}\ngroup pair-a a1 a2\ngroup mixed b1 b\n", () => {
     expect run_command("--wiring map --witnesses")
       == refusal("map: line 15: a group's members have to be switches")
     expect run_command("--wiring none --witnesses") == refusal(`"none": no such file or folder`)
@@ -478,9 +475,9 @@ test "--witnesses refuses a bad map" {
 }
 
 test "--witnesses can share a running worker's options" {
-  with_files(() => {
-    process = start_worker()
-    checked = run_command("{arguments} --witnesses")
+  with_map(line_of_three, () => {
+    process = start_worker("--wait 30s")
+    checked = run_command(arguments("--wait 30s --witnesses"))
     expect checked.exit_code == 0 and checked.stdout.lines()[2] == "a,b,top-a spine top-b"
 
     play_switch(1, 100)
@@ -489,7 +486,7 @@ test "--witnesses can share a running worker's options" {
 }
 
 test "without --witnesses, --listen and --out are both needed" {
-  with_files(() => {
+  with_map(line_of_three, () => {
     expect run_command("--wiring map --out out") == refusal("--listen is needed (see --help)")
     expect run_command("--wiring map --listen 127.0.0.1:8090")
       == refusal("--out is needed (see --help)")
@@ -502,15 +499,15 @@ fn stop(process: HostProcess) -> Int? {
 }
 
 test "stopping publishes the open minutes, and the next worker leaves them as they are" {
-  with_files(() => {
-    first = start_worker()
+  with_map(line_of_three, () => {
+    first = start_worker("--wait 30s")
     play_switch(1, 80)
     expect stop(first) == 0
     expect a_to_b("0900") == "a,b,60000,complete,top-a," and a_to_b("0902") is none
     published = a_to_b("0901")
     expect published == "a,b,20000,partial,top-a,top-a:silent spine:silent top-b:silent"
 
-    second = start_worker()
+    second = start_worker("--wait 30s")
     play_switch(3, 220)
     expect a_to_b("0900") == "a,b,60000,complete,top-a," and a_to_b("0901") == published
     expect a_to_b("0902") == "a,b,60000,substituted,top-b,top-a:silent spine:silent"
@@ -519,8 +516,8 @@ test "stopping publishes the open minutes, and the next worker leaves them as th
 }
 
 test "--min-bytes has to be a whole number that isn't negative" {
-  with_files(() => {
-    failed = run_command("{arguments} --min-bytes {each("-1", "1.5", "lots")}")
+  with_map(line_of_three, () => {
+    failed = run_command(arguments("--min-bytes {each("-1", "1.5", "lots")}"))
     expect failed.exit_code == 2 and failed.stdout == "" and failed.stderr.contains("--min-bytes")
   })
 }
@@ -528,11 +525,6 @@ test "--min-bytes has to be a whole number that isn't negative" {
 test "--witnesses accepts --min-bytes, and still lists every path" {
   csv = "from,to,witnesses\na,a,ta\na,b,ta tb\nb,a,tb ta\nb,b,tb"
   expect_witnesses(line_of_two, csv, "--min-bytes 1000")
-}
-
-fn start_with(map: Str, options: Str) -> HostProcess {
-  write_file("map", map)
-  start_command("{arguments} {options}")
 }
 
 fn in_first_minute(from: u8, to: u8, bytes: u64) -> Record {
@@ -565,8 +557,8 @@ test "--min-bytes leaves out the paths with less, whether a table is due or is s
     ("--min-bytes 6001", []),
   )
 
-  with_files(() => {
-    process = start_with(line_of_two, options)
+  with_map(line_of_two, () => {
+    process = start_worker("--wait 30s {options}")
     report_until(60, 1, [in_first_minute(1, 2, 6000), in_first_minute(2, 1, 1100)])
     report_until(60, 2, [
       in_first_minute(1, 2, 6200),
@@ -583,8 +575,8 @@ test "--min-bytes leaves out the paths with less, whether a table is due or is s
 }
 
 test "--min-bytes goes by the scaled bytes of each minute alone" {
-  with_files(() => {
-    _ = start_command("--wiring pair --listen 127.0.0.1:8090 --out out --min-bytes 1000")
+  with_map(line_of_two, () => {
+    _ = start_worker("--min-bytes 1000")
     record = Record { ..in_first_minute(1, 2, 15), end: nine_o_clock + 90_000 }
     report_until(120, 1, [record], sampling_rate: 100)
     report_until(120, 2, [])
@@ -596,8 +588,8 @@ test "--min-bytes goes by the scaled bytes of each minute alone" {
 test "--min-bytes can be as large as a figure" {
   (min_bytes, pieces, bytes): (Str, Size, u64) =
     each(("5000000000", 1, 5_000_000_000), ("18446744073709551616", 4, 1 << 62))
-  with_files(() => {
-    _ = start_with(line_of_two, "--min-bytes {min_bytes}")
+  with_map(line_of_two, () => {
+    _ = start_worker("--wait 30s --min-bytes {min_bytes}")
     report_until(60, 1, List.filled(pieces, in_first_minute(1, 2, bytes)))
     report_until(
       60,
@@ -615,11 +607,8 @@ test "--min-bytes goes by a group's sum, even if the group is a substitute" {
     (1101, ["b,a,1200,complete,b1+b2,"]),
   )
 
-  with_files(() => {
-    _ = start_with(
-      paired_fabric.replace("group spines s1 s2", "link a1 a2"),
-      "--min-bytes {min_bytes}",
-    )
+  with_map(paired_fabric.replace("group spines s1 s2", "link a1 a2"), () => {
+    _ = start_worker("--wait 30s --min-bytes {min_bytes}")
     report_until(60, 3, [in_first_minute(1, 2, 400), in_first_minute(2, 1, 600)])
     report_until(60, 4, [in_first_minute(1, 2, 700), in_first_minute(2, 1, 600)])
     for id in [u32(1), 2, 6] { report_until(60, id, []) }
@@ -629,8 +618,8 @@ test "--min-bytes goes by a group's sum, even if the group is a substitute" {
 }
 
 test "a minute that's cut short by stopping doesn't look quiet" {
-  with_files(() => {
-    process = start_with(line_of_two, "--min-bytes 1000")
+  with_map(line_of_two, () => {
+    process = start_worker("--wait 30s --min-bytes 1000")
     report_until(5, 1, [Record { ..in_first_minute(1, 2, 500), end: nine_o_clock + 5000 }])
     wait(1s)
     expect stop(process) == 0
@@ -644,8 +633,8 @@ test "a minute that's cut short by stopping doesn't look quiet" {
 }
 
 test "a minute stays open for five more by default, and Ctrl-C or a hangup publishes the rest" {
-  with_files(() => {
-    process = start_command(arguments.replace(" --wait 30s", ""))
+  with_map(line_of_three, () => {
+    process = start_worker()
     wait_until(359)
     expect a_to_b("0859") is not none and a_to_b("0900") is none
     wait_until(362)
@@ -657,10 +646,10 @@ test "a minute stays open for five more by default, and Ctrl-C or a hangup publi
 }
 
 test "a worker that starts with its clock ahead publishes once the clock has been corrected" {
-  with_files(() => {
+  with_map(line_of_three, () => {
     lead = each(2h, 9000h)
     move_clock(lead)
-    process = start_worker()
+    process = start_worker("--wait 30s")
     move_clock(0s - lead)
 
     play_switch(1, 160)
@@ -669,17 +658,13 @@ test "a worker that starts with its clock ahead publishes once the clock has bee
   })
 }
 
-// Starts a worker for the switches ta and tb at 10:00:30, with the usual wait of five minutes.
-fn start_at_ten() -> HostProcess {
-  wait_until(3630)
-  process = start_command("--wiring pair --listen 127.0.0.1:8090 --out out")
-  wait(100ms)
-  process
-}
+// This is 10:00:30, in seconds after 09:00.
+const just_after_ten = 3630
 
 test "a brief leap of the worker's clock publishes nothing, and doesn't keep the true tables out" {
-  with_files(() => {
-    process = start_at_ten()
+  with_map(line_of_two, () => {
+    wait_until(just_after_ten)
+    process = start_worker()
     move_clock(2h)
     wait(10s)
     expect process.stdout().count("published") == 0
@@ -702,8 +687,9 @@ test "a brief leap of the worker's clock publishes nothing, and doesn't keep the
 }
 
 test "ten empty minutes that fall due at once get tables, and eleven get none" {
-  with_files(() => {
-    process = start_at_ten()
+  with_map(line_of_two, () => {
+    wait_until(just_after_ten)
+    process = start_worker()
     leap = each(10m, 11m)
     move_clock(leap)
     wait(10s)
@@ -718,8 +704,10 @@ test "ten empty minutes that fall due at once get tables, and eleven get none" {
 }
 
 test "stopping just after a leap logs the minutes that got no tables, and publishes the open ones" {
-  with_files(() => {
-    process = start_at_ten()
+  with_map(line_of_two, () => {
+    wait_until(just_after_ten)
+    process = start_worker()
+    wait(100ms)  // The worker reads the clock each second, so it only sees the leap as it stops.
     move_clock(2h)
     expect stop(process) == 0 and process.stdout().count("published") == 6
     expect a_to_b("1155") is not none and a_to_b("1200") is not none
@@ -727,15 +715,9 @@ test "stopping just after a leap logs the minutes that got no tables, and publis
   })
 }
 
-fn start_pair(port: Int = 8090) -> HostProcess {
-  process = start_command("--wiring pair --listen 127.0.0.1:{port} --out out")
-  wait(1s)
-  process
-}
-
 test "stopping after the clock was set back publishes the later minutes that have traffic" {
-  with_files(() => {
-    process = start_pair()
+  with_map(line_of_two, () => {
+    process = start_worker()
     play_switch(1, 600)
     wait(5s)
     move_clock(0s - 4m)
@@ -747,8 +729,8 @@ test "stopping after the clock was set back publishes the later minutes that hav
 }
 
 test "stopping publishes the next minute if a fast switch has sent traffic, and not a heartbeat" {
-  with_files(() => {
-    process = start_pair()
+  with_map(line_of_two, () => {
+    process = start_worker()
     var ta = Sender { id: 1, started: nine_o_clock }
     send(ta, ta.layout(nine_o_clock))
     wait_until(54)
@@ -768,8 +750,8 @@ test "stopping publishes the next minute if a fast switch has sent traffic, and 
 }
 
 test "while the disk is full, reports are still collected, and the tables follow later" {
-  with_files(() => {
-    process = start_worker()
+  with_map(line_of_three, () => {
+    process = start_worker("--wait 30s")
     set_disk_fault(:full)
     play_switch(1, 160)
     expect a_to_b("0900") is none and process.stderr().contains("couldn't publish")
@@ -781,8 +763,8 @@ test "while the disk is full, reports are still collected, and the tables follow
 }
 
 test "while the disk hangs, reports are still collected, and the tables follow later" {
-  with_files(() => {
-    _ = start_worker()
+  with_map(line_of_three, () => {
+    _ = start_worker("--wait 30s")
     set_disk_fault(:stalled("out"))
     play_switch(1, 300)
 
@@ -809,8 +791,8 @@ fn DiskState.begin(self) {
 test "whatever the disk does meanwhile, the tables are whole once it works" (
   states: [DiskState; 6],
 ) {
-  with_files(() => {
-    process = start_worker()
+  with_map(line_of_three, () => {
+    process = start_worker("--wait 30s")
     _ = tasks.all(
       () => play_switch(1, 240),
       () => {
@@ -829,8 +811,8 @@ test "whatever the disk does meanwhile, the tables are whole once it works" (
 }
 
 test "when more than 60 tables are waiting for the disk, the reports wait too, and none is lost" {
-  with_files(() => {
-    _ = start_worker()
+  with_map(line_of_three, () => {
+    _ = start_worker("--wait 30s")
     set_disk_fault(:full)
     play_switch(1, 65 * 60)
 
@@ -844,8 +826,8 @@ test "when more than 60 tables are waiting for the disk, the reports wait too, a
 }
 
 test "stopping with a full disk says how many tables were lost" {
-  with_files(() => {
-    process = start_worker()
+  with_map(line_of_three, () => {
+    process = start_worker("--wait 30s")
     set_disk_fault(:full)
     wait_until(40)
     expect stop(process) == 1
@@ -854,9 +836,8 @@ test "stopping with a full disk says how many tables were lost" {
 }
 
 test "stopping publishes every open minute, even if that takes several minutes" {
-  with_files(() => {
-    process = start_command(arguments.replace("30s", "1h"))
-    wait(1s)
+  with_map(line_of_three, () => {
+    process = start_worker("--wait 1h")
     play_switch(1, 80)
     set_disk_fault(:slow(2s))
     process.signal(:term)
@@ -874,9 +855,8 @@ test "stopping always ends, and saves each open minute or counts it as unpublish
   disk: DiskState,
   is_saving_already: Bool,
 ) {
-  with_files(() => {
-    process = start_command(arguments.replace("30s", "{open - 1}m"))
-    wait(1s)
+  with_map(line_of_three, () => {
+    process = start_worker("--wait {open - 1}m")
     if disk is :working { set_disk_fault(:slow(1s * sync_seconds)) } else { disk.begin() }
     wait_until(if is_saving_already { 62 } else { 58 })
     process.signal(:term)
@@ -899,8 +879,8 @@ test "whatever the clock and the disk do, each counted byte is saved or its tabl
   is_stopped_at_once: Bool,
   disk: DiskState,
 ) {
-  with_files(() => {
-    process = start_pair()
+  with_map(line_of_two, () => {
+    process = start_worker()
     play_switch(1, 200)
     wait(1s)
     disk.begin()
@@ -921,8 +901,8 @@ test "whatever the clock and the disk do, each counted byte is saved or its tabl
 }
 
 test "whatever fails, a table is there in full or not at all, and stays as it was published" {
-  with_files(() => {
-    process = start_worker()
+  with_map(line_of_three, () => {
+    process = start_worker("--wait 30s")
     play_switch(1, 80)
     wait_until(89)
     simulate(() => wait(2s))
@@ -932,7 +912,7 @@ test "whatever fails, a table is there in full or not at all, and stays as it wa
     process.signal(:kill)
     _ = process.wait_for_exit(1m)
     power_loss()
-    expect stop(start_worker()) == 0
+    expect stop(start_worker("--wait 30s")) == 0
 
     now = read_file("out/2027-03-01T0900Z.csv")
     if was_announced { expect now is not none and now == seen }
@@ -961,23 +941,21 @@ fn tables_in(folder: Str) -> List<(Text, Text?)> {
 }
 
 // Returns at 09:02, when the minutes up to 08:56 have been published.
-fn start_with_traffic() -> HostProcess {
-  process = start_pair()
+fn report_first_minute() {
   report_until(60, 1, [in_first_minute(1, 2, 6000)])
   wait_until(122)
-  process
 }
 
-const second_worker = "--wiring pair --listen 127.0.0.1:8091 --out out"
-
 test "a worker whose folder is moved, removed or replaced holds the new one, and saves there" {
-  with_files(() => {
-    process = start_with_traffic()
+  with_map(line_of_two, () => {
+    process = start_worker()
+    report_first_minute()
     (change, saved) = (each(FolderChange.all), tables_in("out"))
     expect saved.size == 2
     change.make()
     wait(5s)
-    second = start_pair(8091)
+    second = start_command(arguments(port: 8091))
+    wait(1s)
     expect second.exit_code() == 2
     expect second.stderr() == "traffic: another worker is publishing in out\n"
 
@@ -988,11 +966,12 @@ test "a worker whose folder is moved, removed or replaced holds the new one, and
 }
 
 test "if another worker gets the new folder first, nothing is saved there until it has gone" {
-  with_files(() => {
-    first = start_with_traffic()
+  with_map(line_of_two, () => {
+    first = start_worker()
+    report_first_minute()
     first.signal(:stop)
     FolderChange.moved.make()
-    second = start_command("{second_worker} --wait 1h")
+    second = start_command(arguments("--wait 1h", port: 8091))
     wait(1s)
     first.signal(:cont)
     wait_until(190)
@@ -1020,8 +999,8 @@ fn rival_in(folder: Str) -> io.Lock? {
 }
 
 test "whenever a rival takes the folder, nothing is saved there, and no table goes unaccounted for" {
-  with_files(() => {
-    process = start_worker()
+  with_map(line_of_three, () => {
+    process = start_worker("--wait 30s")
     wait(500ms)
     operation = each(1..=60)
     (exit_code, rival) = sim.pause_at_file_operation(
@@ -1054,8 +1033,8 @@ test "whenever the folder changes, even while saves fail, the new one is held wi
   is_retrying: Bool,
   tenths: Tenths,
 ) {
-  with_files(() => {
-    process = start_worker()
+  with_map(line_of_three, () => {
+    process = start_worker("--wait 30s")
     if is_retrying { set_disk_fault(:full) }
     wait_until(32)
     wait(100ms * tenths)
