@@ -1,48 +1,61 @@
-// These tests run the real main on a simulated network, disk and clock, which starts at 09:00.
+// Helpers for the tests in scenes/, which has a file for each subject. They run the real main on a
+// simulated network, disk and clock, which starts at 09:00.
 import io
+import sim
+import tasks
 import server/scenarios {
   CommandResult, DiskFault, HostProcess, main_host, move_clock, power_loss, read_file, run_command,
   set_disk_fault, start_command, udp_connect_to, wait, write_bytes, write_file,
 }
-import sim
-import tasks
 import ./maps { line_of_three, line_of_two, paired_fabric }
-import ./senders { Order, Record, Sender, layout_body }
+import ./senders { Record, Sender }
 
 with scenarios
 
-const nine_o_clock = 1_803_891_600_000
+pub const nine_o_clock = 1_803_891_600_000
 
 // Runs the scene on a machine that has this wiring map in the file `map`.
-fn with_map(map: Str, scene: fn()) {
+pub fn with_map(map: Str, scene: fn()) {
   scenarios.run(main, autostart: false, files: [("map", map)], scene)
 }
 
 // A worker's command line.
-fn arguments(options: Str = "", map: Str = "map", out: Str = "out", port: Int = 8090) -> Text {
+pub fn arguments(options: Str = "", map: Str = "map", out: Str = "out", port: Int = 8090) -> Text {
   "--wiring {map} --listen 127.0.0.1:{port} --out {out} {options}".trim()
 }
 
+// What a command gives if it can't start.
+pub fn refusal(message: Str) -> CommandResult {
+  CommandResult { exit_code: 2, stderr: "traffic: {message}\n" }
+}
+
 // Returns a second later, once it's listening.
-fn start_worker(options: Str = "") -> HostProcess {
+pub fn start_worker(options: Str = "") -> HostProcess {
   process = start_command(arguments(options))
   wait(1s)
   expect process.stdout().starts_with("listening on 127.0.0.1:8090")
   process
 }
 
-fn send(switch: Sender, bytes: [u8]) {
+// Returns the exit code.
+pub fn stop(process: HostProcess) -> Int? {
+  process.signal(:term)
+  process.wait_for_exit(1m)
+}
+
+// Waits until this many seconds after 09:00.
+pub fn wait_until(seconds: Int) {
+  wait(Moment.from_ms(nine_o_clock + seconds * 1000) - Clock.now())
+}
+
+pub fn send(switch: Sender, bytes: [u8]) {
   udp_connect_to("switch {switch.id}", 8090)
   _ = write_bytes("switch {switch.id}", bytes, 1ms)
 }
 
-fn wait_until(seconds: Int) {
-  wait(Moment.from_ms(nine_o_clock + seconds * 1000) - Clock.now())
-}
-
 // Reports 1,000 bytes a second from rack a to b, every 20 s from 09:00 until the given second. The
 // layout is only sent after the first records.
-fn play_switch(id: u32, until: Int) {
+pub fn play_switch(id: u32, until: Int) {
   var switch = Sender { id, started: nine_o_clock }
   for second in 20..=until by 20 {
     wait_until(second)
@@ -53,185 +66,34 @@ fn play_switch(id: u32, until: Int) {
   }
 }
 
-fn a_to_b(time: Str) -> Text? { (try read_file("out/2027-03-01T{time}Z.csv")).lines()[2] }
-
-test "switches report at the same time, and each one that dies is replaced by the next" {
-  with_map(line_of_three, () => {
-    process = start_worker("--wait 30s")
-    _ = tasks.all(() => play_switch(1, 80), () => play_switch(2, 140), () => play_switch(3, 200))
-    wait_until(269)
-    expect a_to_b("0903") is none
-
-    wait_until(332)
-    expect a_to_b("0900") == "a,b,60000,complete,top-a,"
-    expect a_to_b("0901") == "a,b,60000,substituted,spine,top-a:silent"
-    expect a_to_b("0902") == "a,b,60000,substituted,top-b,top-a:silent spine:silent"
-    expect a_to_b("0903") == "a,b,20000,partial,top-b,top-a:silent spine:silent top-b:silent"
-    expect a_to_b("0904") == "a,b,,missing,,top-a:silent spine:silent top-b:silent"
-    expect process.stdout().ends_with("published 2027-03-01T0904Z.csv\n")
-  })
+pub fn in_first_minute(from: u8, to: u8, bytes: u64) -> Record {
+  Record { from, to, bytes, start: nine_o_clock, end: nine_o_clock + 60_000 }
 }
 
-// What a switch does in the minute from 09:00.
-type Conduct = reports(u64) | idle | silent | loses_one | contradicts_itself
-
-fn play_minute(id: u32, usual_bytes: u64, conduct: Conduct) {
-  if conduct is :silent { return }
+// Reports all that the switch saw from 09:00 until the given second.
+pub fn report_until(second: Int, id: u32, records: [Record], sampling_rate: u32 = 1) {
   var switch = Sender { id, started: nine_o_clock }
-  end = nine_o_clock + 60_000
-  bytes = if conduct is :reports(count) { count } else { usual_bytes }
-  record = Record { from: 1, to: 2, bytes, start: nine_o_clock, end }
-
-  wait_until(60)
-  send(switch, switch.layout(end, lag: 60_000))
-  if conduct is :loses_one { _ = switch.records(end, [record], lag: 60_000) }
-  send(switch, if conduct is :idle { switch.heartbeat(end) } else { switch.records(end, [record]) })
-  if conduct is :contradicts_itself { send(switch, switch.layout(end, sampling_rate: 100)) }
+  end = nine_o_clock + second * 1000
+  wait_until(second)
+  send(switch, switch.layout(end, sampling_rate, lag: second * 1000))
+  send(switch, switch.records(end, records))
 }
 
-// The switches of `paired_fabric`, in order of id. The sums differ a little, as sampled counts do.
-const usual_reports: [(Str, u64); 6] = [
-  ("a1", 4000),
-  ("a2", 2000),
-  ("b1", 1200),
-  ("b2", 5000),
-  ("s1", 3100),
-  ("s2", 3000),
-]
+// Returns the row from a to b of a minute such as "0900", or none if it has no table.
+pub fn a_to_b(time: Str) -> Text? { (try read_file("out/2027-03-01T{time}Z.csv")).lines()[2] }
 
-// The six switches report at the same time. Those that aren't listed have the whole minute.
-fn row_when(unusual: [(Str, Conduct)]) -> Text {
-  _ = start_worker("--wait 30s")
-  _ = tasks.map([0, 1, 2, 3, 4, 5], index => {
-    (name, bytes) = usual_reports[index]
-    conduct = unusual.first_where(each => each.0 == name)?.1 else :reports(bytes)
-    play_minute(u32(index + 1), bytes, conduct)
-  })
+// The simulator's slow disk isn't among these, since it stops every task whatever the program does.
+pub type DiskState = working | full | broken | hung
 
-  wait_until(92)
-  a_to_b("0900") else "no table"
-}
+pub fn DiskState.begin(self) {
+  fault: DiskFault = match self {
+    :working => :ok
+    :full => :full
+    :broken => :error
+    :hung => :stalled("out")
+  }
 
-test "the first group whose members all have the whole minute gives the figure" {
-  (unusual, row): (List<(Str, Conduct)>, Str) = each(
-    ([], "a,b,6000,complete,a1+a2,"),
-    ([("a2", :idle)], "a,b,4000,complete,a1+a2,"),
-    ([("a2", :silent)], "a,b,6100,substituted,spines,a2:silent"),
-    ([("a2", :silent), ("a1", :loses_one)], "a,b,6100,substituted,spines,a1:lost a2:silent"),
-    (
-      [("a2", :silent), ("s1", :silent), ("s2", :silent)],
-      "a,b,6200,substituted,b1+b2,a2:silent spines:silent",
-    ),
-  )
-
-  with_map(paired_fabric, () => { expect row_when(unusual) == row })
-}
-
-test "the spines are preferred to two top switches that are linked" {
-  with_map("{paired_fabric}\nlink a1 a2", () => {
-    expect row_when([]) == "a,b,6100,complete,spines,"
-  })
-}
-
-test "with no whole group, the largest sum is marked as partial" {
-  (unusual, row): (List<(Str, Conduct)>, Str) = each(
-    ([("b1", :silent)], "a,b,5000,partial,b1+b2,a2:silent s1:silent b1:silent"),
-    (
-      [("b1", :silent), ("b2", :reports(4000))],
-      "a,b,4000,partial,a1+a2,a2:silent s1:silent b1:silent",
-    ),
-    ([("b1", :contradicts_itself)], "a,b,5000,partial,b1+b2,a2:silent s1:silent b1:inconsistent"),
-    ([("b2", :contradicts_itself)], "a,b,4000,partial,a1+a2,a2:silent s1:silent b2:inconsistent"),
-    (
-      [("a1", :silent), ("s2", :silent), ("b1", :silent), ("b2", :silent)],
-      "a,b,,missing,,a1+a2:silent spines:silent b1+b2:silent",
-    ),
-  )
-
-  with_map(paired_fabric, () => {
-    expect row_when(unusual + [("a2", :silent), ("s1", :silent)]) == row
-  })
-}
-
-test "when each rack has one top switch, the spines only stand in after both" {
-  map = paired_fabric.replace("link a a1 a2", "link a a1").replace("link b b1 b2", "link b b1")
-  (a1, b1, row): (Conduct, Conduct, Str) = each(
-    (:reports(6000), :reports(6200), "a,b,6000,complete,a1,"),
-    (:silent, :reports(6200), "a,b,6200,substituted,b1,a1:silent"),
-    (:silent, :silent, "a,b,6100,substituted,spines,a1:silent b1:silent"),
-  )
-
-  with_map(map, () => { expect row_when([("a1", a1), ("b1", b1)]) == row })
-}
-
-test "a lost datagram isn't blamed on a later minute's undecoded one, unless the minute needs that" {
-  (is_cut_short, is_lagging) = each((false, false), (true, false), (false, true))
-  with_map(line_of_two, () => {
-    process = start_worker()
-    var ta = Sender { id: 1, started: nine_o_clock }
-    record = Record { from: 1, to: 2, bytes: 1000, start: nine_o_clock, end: nine_o_clock + 30_000 }
-    send(ta, ta.layout(nine_o_clock))
-    _ = ta.records(record.end, [record])
-
-    wait_until(200)
-    second = Record { ..record, bytes: 5000, start: record.end, end: nine_o_clock + 50_000 }
-    send(ta, ta.records(second.end, [second]))
-    send(ta, ta.heartbeat(nine_o_clock + 70_000, lag: if is_lagging { 20_000 } else { 0 }))
-    send(ta, ta.heartbeat(nine_o_clock + 130_000, lag: if is_lagging { 80_000 } else { 0 }))
-    if not is_cut_short { ta.layout_id = 2 }
-    end = nine_o_clock + 200_000
-    var last = ta.records(end, [Record { ..record, start: end - 1000, end }])
-    if is_cut_short { _ = last.pop() }
-    send(ta, last)
-
-    wait_until(240)
-    expect stop(process) == 0
-    if is_lagging {
-      expect a_to_b("0900") == "a,b,5000,partial,ta,ta:undecoded tb:silent"
-    } else {
-      expect a_to_b("0900") == "a,b,5000,partial,ta,ta:lost tb:silent"
-      expect a_to_b("0901") == "a,b,0,complete,ta,"
-      expect a_to_b("0902") == "a,b,,missing,,ta:undecoded tb:silent"
-    }
-  })
-}
-
-test "a datagram that's refused is logged, and the worker carries on" {
-  with_map(line_of_three, () => {
-    process = start_worker("--wait 30s")
-    send(Sender { id: 1, started: 0 }, "nonsense")
-    play_switch(1, 100)
-    expect process.stderr() == "1 datagram not in this format\n"
-    expect a_to_b("0900") == "a,b,60000,complete,top-a,"
-  })
-}
-
-test "a datagram may have 9,000 bytes, and a longer one counts as lost" {
-  with_map(line_of_three, () => {
-    _ = start_worker("--wait 30s")
-    wait_until(60)
-    var switch = Sender { id: 1, started: nine_o_clock }
-    (size, end) = (each(9000, 9002), nine_o_clock + 60_000)
-
-    // The layout is padded with unknown fields that have no width.
-    var layout = switch.datagram(1, end, 60_000, layout_body(Order.source_first.fields))
-    layout.grow_to(size, 0)
-    send(switch, layout)
-    record = Record { from: 1, to: 2, bytes: 1, start: nine_o_clock, end }
-    send(switch, switch.records(end, List.filled(373, record)))
-
-    wait_until(92)
-    expect a_to_b("0900")
-      == if size == 9000 {
-        "a,b,373,complete,top-a,"
-      } else {
-        "a,b,,missing,,top-a:undecoded spine:silent top-b:silent"
-      }
-  })
-}
-
-fn refusal(message: Str) -> CommandResult {
-  CommandResult { exit_code: 2, stderr: "traffic: {message}\n" }
+  set_disk_fault(fault, optional: true, checks_next_run: false)
 }
 
 test "it refuses to start with a bad map, or beside another worker" {
@@ -493,11 +355,6 @@ test "without --witnesses, --listen and --out are both needed" {
   })
 }
 
-fn stop(process: HostProcess) -> Int? {
-  process.signal(:term)
-  process.wait_for_exit(1m)
-}
-
 test "stopping publishes the open minutes, and the next worker leaves them as they are" {
   with_map(line_of_three, () => {
     first = start_worker("--wait 30s")
@@ -525,19 +382,6 @@ test "--min-bytes has to be a whole number that isn't negative" {
 test "--witnesses accepts --min-bytes, and still lists every path" {
   csv = "from,to,witnesses\na,a,ta\na,b,ta tb\nb,a,tb ta\nb,b,tb"
   expect_witnesses(line_of_two, csv, "--min-bytes 1000")
-}
-
-fn in_first_minute(from: u8, to: u8, bytes: u64) -> Record {
-  Record { from, to, bytes, start: nine_o_clock, end: nine_o_clock + 60_000 }
-}
-
-// Reports all that the switch saw from 09:00 until the given second.
-fn report_until(second: Int, id: u32, records: [Record], sampling_rate: u32 = 1) {
-  var switch = Sender { id, started: nine_o_clock }
-  end = nine_o_clock + second * 1000
-  wait_until(second)
-  send(switch, switch.layout(end, sampling_rate, lag: second * 1000))
-  send(switch, switch.records(end, records))
 }
 
 // Returns none unless the table is there, with its header.
@@ -658,12 +502,9 @@ test "a worker that starts with its clock ahead publishes once the clock has bee
   })
 }
 
-// This is 10:00:30, in seconds after 09:00.
-const just_after_ten = 3630
-
 test "a brief leap of the worker's clock publishes nothing, and doesn't keep the true tables out" {
   with_map(line_of_two, () => {
-    wait_until(just_after_ten)
+    wait_until(3630)  // 10:00:30
     process = start_worker()
     move_clock(2h)
     wait(10s)
@@ -688,7 +529,7 @@ test "a brief leap of the worker's clock publishes nothing, and doesn't keep the
 
 test "ten empty minutes that fall due at once get tables, and eleven get none" {
   with_map(line_of_two, () => {
-    wait_until(just_after_ten)
+    wait_until(3630)  // 10:00:30
     process = start_worker()
     leap = each(10m, 11m)
     move_clock(leap)
@@ -705,7 +546,7 @@ test "ten empty minutes that fall due at once get tables, and eleven get none" {
 
 test "stopping just after a leap logs the minutes that got no tables, and publishes the open ones" {
   with_map(line_of_two, () => {
-    wait_until(just_after_ten)
+    wait_until(3630)  // 10:00:30
     process = start_worker()
     wait(100ms)  // The worker reads the clock each second, so it only sees the leap as it stops.
     move_clock(2h)
@@ -772,20 +613,6 @@ test "while the disk hangs, reports are still collected, and the tables follow l
     wait(40s)
     for minute in 0..5 { expect a_to_b("090{minute}") == "a,b,60000,complete,top-a," }
   })
-}
-
-// The simulator's slow disk isn't among these, since it stops every task whatever the program does.
-type DiskState = working | full | broken | hung
-
-fn DiskState.begin(self) {
-  fault: DiskFault = match self {
-    :working => :ok
-    :full => :full
-    :broken => :error
-    :hung => :stalled("out")
-  }
-
-  set_disk_fault(fault, optional: true, checks_next_run: false)
 }
 
 test "whatever the disk does meanwhile, the tables are whole once it works" (
