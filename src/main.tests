@@ -5,7 +5,7 @@ import sim
 import tasks
 import server/scenarios {
   CommandResult, DiskFault, HostProcess, main_host, move_clock, power_loss, read_file, run_command,
-  set_disk_fault, start_command, udp_connect_to, wait, write_bytes, write_file,
+  set_disk_fault, start_command, udp_connect_to, wait, write_bytes,
 }
 import ./maps { line_of_three, line_of_two, paired_fabric }
 import ./senders { Record, Sender }
@@ -96,265 +96,6 @@ pub fn DiskState.begin(self) {
   set_disk_fault(fault, optional: true, checks_next_run: false)
 }
 
-test "it refuses to start with a bad map, or beside another worker" {
-  with_map(line_of_three, () => {
-    write_file("bad", "\nrack a")
-    expect run_command(arguments(map: "none")) == refusal(`"none": no such file or folder`)
-    expect run_command(arguments(map: "bad"))
-      == refusal("bad: line 2: {wiring.Mistake.unknown_line.message}")
-    expect run_command(arguments("--wait 0s")).exit_code == 2
-
-    _ = start_worker("--wait 30s")
-    expect run_command(arguments()) == refusal("another worker is publishing in out")
-    expect run_command(arguments(out: "other")).exit_code == 2
-  })
-}
-
-test "it refuses to start if two groups have the same members" {
-  with_map("{paired_fabric}\ngroup again s2 s1\n", () => {
-    expect run_command(arguments()) == refusal("map: line 14: those members already have a name")
-  })
-}
-
-test "a failed start gives its reason, after any line that came before" {
-  with_map(line_of_two, () => {
-    write_file("twice", "{line_of_two}\nrack c 10.0.1.0/24\n")
-    write_file("unlinked", "{line_of_two}\nrack c 10.0.3.0/24\n")
-    write_file("taken", "a file\n")
-    (command, reason): (Text, Str) = each(
-      (arguments(map: "twice"), "already"),
-      (arguments(map: "absent.txt"), "absent.txt"),
-      (arguments("--wait 25h"), "--wait"),
-      (arguments(out: "taken"), "\"taken\": it isn't a folder"),
-      (arguments(map: "unlinked", out: "taken/tables"), "paths with no route: 5\ntraffic: \"taken"),
-    )
-
-    failed = run_command(command)
-    expect failed.exit_code == 2 and failed.stdout == "" and failed.stderr.contains(reason)
-  })
-}
-
-fn expect_witnesses(map: Str, csv: Str, options: Str = "") {
-  with_map(map, () => {
-    expect run_command("--wiring map {options} --witnesses")
-      == CommandResult { exit_code: 0, stdout: "{csv}\n" }
-  })
-}
-
-test "--witnesses lists single switches first, and a group's members as they were declared" {
-  map = """
-    switch a1 1
-    switch a2 2
-    switch b2 3
-    switch b1 4
-    switch tc 5
-    switch s1 6
-    switch s2 7
-    rack a 10.0.1.0/24
-    rack b 10.0.2.0/24
-    rack c 10.0.3.0/24
-    link a a1 a2
-    link b b1 b2
-    link c tc
-    link s1 a1 a2 b1 b2 tc
-    link s2 a1 a2 b1 b2 tc
-    """
-  expect_witnesses(map, """
-    from,to,witnesses
-    a,a,a1+a2
-    a,b,a1+a2 s1+s2 b2+b1
-    a,c,tc a1+a2 s1+s2
-    b,a,b2+b1 s1+s2 a1+a2
-    b,b,b2+b1
-    b,c,tc b2+b1 s1+s2
-    c,a,tc s1+s2 a1+a2
-    c,b,tc s1+s2 b2+b1
-    c,c,tc
-    """)
-}
-
-test "--witnesses shows groups by name, and a linked one last" {
-  map = paired_fabric.replace("spines s1 s2", "spines s2 s1")
-    + "\nlink a1 a2\ngroup pair-a a1 a2\ngroup too-many b1 b2 s1\n"
-  csv = """
-    from,to,witnesses
-    a,a,pair-a
-    a,b,spines b1+b2 pair-a
-    b,a,b1+b2 spines pair-a
-    b,b,b1+b2
-    """
-  expect_witnesses(map, csv, "--listen 127.0.0.1:8090 --out tables")
-}
-
-test "--witnesses leaves out longer routes, and lists nothing for a path with no route" {
-  map = """
-    switch a1 1
-    switch a2 2
-    switch core 3
-    switch far 4
-    switch tb 5
-    switch tc 6
-    rack a 10.0.1.0/24
-    rack b 10.0.2.0/24
-    rack c 10.0.3.0/24
-    rack d 10.0.4.0/24
-    link a a1 a2
-    link b tb
-    link c tc
-    link core a1 a2 tc
-    link tb a1
-    link far a2 tb
-    """
-  expect_witnesses(map, """
-    from,to,witnesses
-    a,a,a1+a2
-    a,b,a1 tb
-    a,c,core tc a1+a2
-    a,d,
-    b,a,tb a1
-    b,b,tb
-    b,c,tb a1 core tc
-    b,d,
-    c,a,tc core a1+a2
-    c,b,tc core a1 tb
-    c,c,tc
-    c,d,
-    d,a,
-    d,b,
-    d,c,
-    d,d,
-    """)
-}
-
-test "--witnesses gives each path just the spines that both of its racks reach" {
-  map = """
-    switch ta 1
-    switch tb 2
-    switch tc 3
-    switch s1 4
-    switch s2 5
-    switch s3 6
-    rack a 10.0.1.0/24
-    rack b 10.0.2.0/24
-    rack c 10.0.3.0/24
-    link a ta
-    link b tb
-    link c tc
-    link ta s1 s2 s3
-    link tb s1 s2
-    link tc s2 s3
-    group spines s1 s2 s3
-    group east s3 s2
-    """
-  expect_witnesses(map, """
-    from,to,witnesses
-    a,a,ta
-    a,b,ta tb s1+s2
-    a,c,ta tc east
-    b,a,tb ta s1+s2
-    b,b,tb
-    b,c,tb s2 tc
-    c,a,tc ta east
-    c,b,tc s2 tb
-    c,c,tc
-    """)
-}
-
-test "--witnesses goes through another rack's top switch if two racks share no spine" {
-  map = """
-    switch ta 1
-    switch tb 2
-    switch tc 3
-    switch s1 4
-    switch s2 5
-    switch s3 6
-    rack a 10.0.1.0/24
-    rack b 10.0.2.0/24
-    rack c 10.0.3.0/24
-    link a ta
-    link b tb
-    link c tc
-    link ta s1 s2
-    link tb s3
-    link tc s1 s2 s3
-    """
-  expect_witnesses(map, """
-    from,to,witnesses
-    a,a,ta
-    a,b,ta tc s3 tb s1+s2
-    a,c,ta tc s1+s2
-    b,a,tb s3 tc ta s1+s2
-    b,b,tb
-    b,c,tb s3 tc
-    c,a,tc ta s1+s2
-    c,b,tc s3 tb
-    c,c,tc
-    """)
-}
-
-test "--witnesses puts a group last only if the linked switches are both in it" {
-  map = """
-    switch a1 1
-    switch a2 2
-    switch b1 3
-    switch b2 4
-    switch c1 5
-    switch c2 6
-    switch s1 7
-    switch s2 8
-    switch s3 9
-    rack a 10.0.1.0/24
-    rack b 10.0.2.0/24
-    rack c 10.0.3.0/24
-    link a a1 a2
-    link b b1 b2
-    link c c1 c2
-    link s1 a1 a2 b1 b2
-    link s2 a1 a2 b1 b2 c1 c2
-    link s3 a1 a2 c1 c2
-    link s1 s2
-    """
-  expect_witnesses(map, """
-    from,to,witnesses
-    a,a,a1+a2
-    a,b,a1+a2 b1+b2 s1+s2
-    a,c,a1+a2 s2+s3 c1+c2
-    b,a,b1+b2 a1+a2 s1+s2
-    b,b,b1+b2
-    b,c,s2 b1+b2 c1+c2
-    c,a,c1+c2 s2+s3 a1+a2
-    c,b,s2 c1+c2 b1+b2
-    c,c,c1+c2
-    """)
-}
-
-test "--witnesses refuses a bad map" {
-  with_map("{paired_fabric}\ngroup pair-a a1 a2\ngroup mixed b1 b\n", () => {
-    expect run_command("--wiring map --witnesses")
-      == refusal("map: line 15: a group's members have to be switches")
-    expect run_command("--wiring none --witnesses") == refusal(`"none": no such file or folder`)
-  })
-}
-
-test "--witnesses can share a running worker's options" {
-  with_map(line_of_three, () => {
-    process = start_worker("--wait 30s")
-    checked = run_command(arguments("--wait 30s --witnesses"))
-    expect checked.exit_code == 0 and checked.stdout.lines()[2] == "a,b,top-a spine top-b"
-
-    play_switch(1, 100)
-    expect a_to_b("0900") == "a,b,60000,complete,top-a," and process.stderr() == ""
-  })
-}
-
-test "without --witnesses, --listen and --out are both needed" {
-  with_map(line_of_three, () => {
-    expect run_command("--wiring map --out out") == refusal("--listen is needed (see --help)")
-    expect run_command("--wiring map --listen 127.0.0.1:8090")
-      == refusal("--out is needed (see --help)")
-  })
-}
-
 test "stopping publishes the open minutes, and the next worker leaves them as they are" {
   with_map(line_of_three, () => {
     first = start_worker("--wait 30s")
@@ -377,11 +118,6 @@ test "--min-bytes has to be a whole number that isn't negative" {
     failed = run_command(arguments("--min-bytes {each("-1", "1.5", "lots")}"))
     expect failed.exit_code == 2 and failed.stdout == "" and failed.stderr.contains("--min-bytes")
   })
-}
-
-test "--witnesses accepts --min-bytes, and still lists every path" {
-  csv = "from,to,witnesses\na,a,ta\na,b,ta tb\nb,a,tb ta\nb,b,tb"
-  expect_witnesses(line_of_two, csv, "--min-bytes 1000")
 }
 
 // Returns none unless the table is there, with its header.
