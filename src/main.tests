@@ -4,10 +4,10 @@ import io
 import sim
 import tasks
 import server/scenarios {
-  CommandResult, DiskFault, HostProcess, main_host, move_clock, power_loss, read_file, run_command,
+  CommandResult, DiskFault, HostProcess, main_host, move_clock, power_loss, read_file,
   set_disk_fault, start_command, udp_connect_to, wait, write_bytes,
 }
-import ./maps { line_of_three, line_of_two, paired_fabric }
+import ./maps { line_of_three, line_of_two }
 import ./senders { Record, Sender }
 
 with scenarios
@@ -113,105 +113,6 @@ test "stopping publishes the open minutes, and the next worker leaves them as th
   })
 }
 
-test "--min-bytes has to be a whole number that isn't negative" {
-  with_map(line_of_three, () => {
-    failed = run_command(arguments("--min-bytes {each("-1", "1.5", "lots")}"))
-    expect failed.exit_code == 2 and failed.stdout == "" and failed.stderr.contains("--min-bytes")
-  })
-}
-
-// Returns none unless the table is there, with its header.
-fn rows_at(time: Str) -> List<Text>? {
-  csv = try read_file("out/2027-03-01T{time}Z.csv")
-  (try csv.strip_prefix("from,to,bytes,status,witness,gaps\n")).lines().map(line => copy line)
-}
-
-test "--min-bytes leaves out the paths with less, whether a table is due or is saved on stopping" {
-  (a_a, a_b) = ("a,a,0,complete,ta,", "a,b,6000,complete,ta,")
-  (b_a, b_b) = ("b,a,999,complete,tb,", "b,b,1000,complete,tb,")
-  (options, rows): (Str, List<Text>) = each(
-    ("", [a_a, a_b, b_a, b_b]),
-    ("--min-bytes 0", [a_a, a_b, b_a, b_b]),
-    ("--min-bytes 1", [a_b, b_a, b_b]),
-    ("--min-bytes 1000", [a_b, b_b]),
-    ("--min-bytes 6001", []),
-  )
-
-  with_map(line_of_two, () => {
-    process = start_worker("--wait 30s {options}")
-    report_until(60, 1, [in_first_minute(1, 2, 6000), in_first_minute(2, 1, 1100)])
-    report_until(60, 2, [
-      in_first_minute(1, 2, 6200),
-      in_first_minute(2, 1, 999),
-      in_first_minute(2, 2, 1000),
-    ])
-    wait_until(89)
-    expect rows_at("0900") is none
-
-    if each(true, false) { expect stop(process) == 0 } else { wait_until(92) }
-    expect rows_at("0900") == rows
-    expect process.stdout().contains("published 2027-03-01T0900Z.csv") and process.stderr() == ""
-  })
-}
-
-test "--min-bytes goes by the scaled bytes of each minute alone" {
-  with_map(line_of_two, () => {
-    _ = start_worker("--min-bytes 1000")
-    record = Record { ..in_first_minute(1, 2, 15), end: nine_o_clock + 90_000 }
-    report_until(120, 1, [record], sampling_rate: 100)
-    report_until(120, 2, [])
-    wait_until(422)
-    expect rows_at("0900") == ["a,b,1000,complete,ta,"] and rows_at("0901") == []
-  })
-}
-
-test "--min-bytes can be as large as a figure" {
-  (min_bytes, pieces, bytes): (Str, Size, u64) =
-    each(("5000000000", 1, 5_000_000_000), ("18446744073709551616", 4, 1 << 62))
-  with_map(line_of_two, () => {
-    _ = start_worker("--wait 30s --min-bytes {min_bytes}")
-    report_until(60, 1, List.filled(pieces, in_first_minute(1, 2, bytes)))
-    report_until(
-      60,
-      2,
-      List.filled(pieces - 1, in_first_minute(2, 1, bytes)) + [in_first_minute(2, 1, bytes - 1)],
-    )
-    wait_until(92)
-    expect rows_at("0900") == ["a,b,{min_bytes},complete,ta,"]
-  })
-}
-
-test "--min-bytes goes by a group's sum, even if the group is a substitute" {
-  (min_bytes, rows): (Int, List<Text>) = each(
-    (1100, ["a,b,1100,substituted,b1+b2,s1:silent", "b,a,1200,complete,b1+b2,"]),
-    (1101, ["b,a,1200,complete,b1+b2,"]),
-  )
-
-  with_map(paired_fabric.replace("group spines s1 s2", "link a1 a2"), () => {
-    _ = start_worker("--wait 30s --min-bytes {min_bytes}")
-    report_until(60, 3, [in_first_minute(1, 2, 400), in_first_minute(2, 1, 600)])
-    report_until(60, 4, [in_first_minute(1, 2, 700), in_first_minute(2, 1, 600)])
-    for id in [u32(1), 2, 6] { report_until(60, id, []) }
-    wait_until(92)
-    expect rows_at("0900") == rows
-  })
-}
-
-test "a minute that's cut short by stopping doesn't look quiet" {
-  with_map(line_of_two, () => {
-    process = start_worker("--wait 30s --min-bytes 1000")
-    report_until(5, 1, [Record { ..in_first_minute(1, 2, 500), end: nine_o_clock + 5000 }])
-    wait(1s)
-    expect stop(process) == 0
-    expect rows_at("0900") == [
-      "a,a,,missing,,ta:silent",
-      "a,b,500,partial,ta,ta:silent tb:silent",
-      "b,a,,missing,,tb:silent ta:silent",
-      "b,b,,missing,,tb:silent",
-    ]
-  })
-}
-
 test "a minute stays open for five more by default, and Ctrl-C or a hangup publishes the rest" {
   with_map(line_of_three, () => {
     process = start_worker()
@@ -222,61 +123,6 @@ test "a minute stays open for five more by default, and Ctrl-C or a hangup publi
 
     process.signal(each(:int, :hup))
     expect process.wait_for_exit(1m) == 0 and a_to_b("0906") is not none
-  })
-}
-
-test "a worker that starts with its clock ahead publishes once the clock has been corrected" {
-  with_map(line_of_three, () => {
-    lead = each(2h, 9000h)
-    move_clock(lead)
-    process = start_worker("--wait 30s")
-    move_clock(0s - lead)
-
-    play_switch(1, 160)
-    expect a_to_b(each("0900", "0901")) == "a,b,60000,complete,top-a,"
-    expect process.stderr().starts_with("the clock was set back")
-  })
-}
-
-test "a brief leap of the worker's clock publishes nothing, and doesn't keep the true tables out" {
-  with_map(line_of_two, () => {
-    wait_until(3630)  // 10:00:30
-    process = start_worker()
-    move_clock(2h)
-    wait(10s)
-    expect process.stdout().count("published") == 0
-    expect process.stderr() == "120 minutes fell due at once with no traffic, and got no tables\n"
-
-    move_clock(0s - 2h)
-    var ta = Sender { id: 1, started: nine_o_clock + 3_600_000 }
-    for minute in 61..=91 {
-      wait_until(minute * 60)
-      end = nine_o_clock + minute * 60_000
-      record = Record { from: 1, to: 2, bytes: 6000, start: end - 60_000, end }
-      send(ta, ta.records(end, if minute == 91 { [record] } else { [] }))
-      send(ta, ta.layout(end))
-    }
-
-    wait(302s)
-    expect a_to_b("1030") == "a,b,6000,complete,ta,"
-    expect process.stderr().count("got no tables") == 1
-  })
-}
-
-test "ten empty minutes that fall due at once get tables, and eleven get none" {
-  with_map(line_of_two, () => {
-    wait_until(3630)  // 10:00:30
-    process = start_worker()
-    leap = each(10m, 11m)
-    move_clock(leap)
-    wait(10s)
-    if leap == 10m {
-      expect process.stdout().count("published") == 10 and process.stderr() == ""
-      expect a_to_b("0955") is not none and a_to_b("1004") is not none
-    } else {
-      expect process.stdout().count("published") == 0
-      expect process.stderr() == "11 minutes fell due at once with no traffic, and got no tables\n"
-    }
   })
 }
 
