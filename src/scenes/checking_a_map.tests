@@ -199,6 +199,77 @@ test "--witnesses puts a group last only if the linked switches are both in it" 
     """)
 }
 
+test "--witnesses reads comments, tabs, the largest id, nested subnets and repeated links" {
+  map = """
+    # Hall 1
+    switch ta 0
+    switch\ttb\t4294967295  # the largest id
+
+    rack a 10.0.0.0/16 fd00:a::/32
+    rack b 10.0.2.0/24
+    link ta a
+    link b tb tb
+    link ta tb
+    link tb ta
+    """
+  expect_witnesses(map, "from,to,witnesses\na,a,ta\na,b,ta tb\nb,a,tb ta\nb,b,tb")
+}
+
+test "--witnesses lists racks as they were declared, and finds no route through a rack" {
+  map = """
+    switch t1 1
+    switch t2 2
+    rack z 10.0.1.0/24
+    rack y 10.0.2.0/24
+    rack m 10.0.3.0/24
+    rack b 10.0.4.0/24
+    link t1 z y m
+    link t2 m b
+
+    """
+  expect_witnesses(map, """
+    from,to,witnesses
+    z,z,t1
+    z,y,t1
+    z,m,t1
+    z,b,
+    y,z,t1
+    y,y,t1
+    y,m,t1
+    y,b,
+    m,z,t1
+    m,y,t1
+    m,m,t1+t2
+    m,b,t2
+    b,z,
+    b,y,
+    b,m,t2
+    b,b,t2
+    """)
+}
+
+test "--witnesses prints just the header for a map with no racks" {
+  expect_witnesses("switch ta 1\nswitch tb 2\nlink ta tb\n", "from,to,witnesses")
+}
+
+test "--witnesses refuses a name that's linked before it's declared, and counts every line" {
+  map = """
+    # Hall 1
+
+    switch ta 1
+    rack a 10.0.1.0/24
+    rack b 10.0.2.0/24
+    link a ta
+    link b tb
+    switch tb 2
+
+    """
+  with_map(map, () => {
+    expect run_command("--wiring map --witnesses")
+      == refusal("map: line 7: no earlier line declares that name")
+  })
+}
+
 test "--witnesses refuses a bad map" {
   with_map("{paired_fabric}\ngroup pair-a a1 a2\ngroup mixed b1 b\n", () => {
     expect run_command("--wiring map --witnesses")

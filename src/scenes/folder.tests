@@ -1,24 +1,28 @@
 // A worker whose folder is moved, removed or replaced, or is taken by another worker.
 import io
 import sim
-import server/scenarios { main_host, read_file, set_disk_fault, start_command, wait }
+import server/scenarios { main_host, read_file, run_command, set_disk_fault, start_command, wait }
 import /src/main {
-  a_to_b, arguments, in_first_minute, report_until, start_worker, stop, wait_until, with_map,
+  a_to_b, arguments, refusal, in_first_minute, report_until, start_worker, stop, wait_until,
+  with_map,
 }
 import /src/maps { line_of_three, line_of_two }
 
 with scenarios
 
+// Changes the files as another program would.
+fn change_files(change: concurrent fn() fails io.Error) {
+  main_host().run_function(() => {
+    change() catch e { panic("{e}") }
+  })
+}
+
 type FolderChange = moved | removed | replaced
 
 fn FolderChange.make(self) {
-  main_host().run_function(() => {
-    {
-      if self is :removed { io.remove_tree("out") } else { io.rename("out", "old") }
-      if self is :replaced { io.make_folders("out") }
-    } catch e {
-      panic("{e}")
-    }
+  change_files(() => {
+    if self is :removed { io.remove_tree("out") } else { io.rename("out", "old") }
+    if self is :replaced { io.make_folders("out") }
   })
 }
 
@@ -57,6 +61,48 @@ test "a worker whose folder is moved, removed or replaced holds the new one, and
     expect stop(process) == 0 and process.stderr() == ""
     expect a_to_b("0900") == "a,b,6000,complete,ta," and a_to_b("0856") is none
     if change is not :removed { expect tables_in("old") == saved }
+  })
+}
+
+test "a folder that's moved away and then back is held again" {
+  with_map(line_of_two, () => {
+    process = start_worker()
+    report_first_minute()
+    wait_until(130)
+    FolderChange.moved.make()
+    wait(6s)
+    change_files(() => {
+      io.remove_tree("out")
+      io.rename("old", "out")
+    })
+
+    wait(6s)
+    expect run_command(arguments(port: 8091)) == refusal("another worker is publishing in out")
+    expect stop(process) == 0 and a_to_b("0900") == "a,b,6000,complete,ta,"
+  })
+}
+
+test "if a file takes the folder's name, nothing is saved, and the log names each table" {
+  with_map(line_of_two, () => {
+    process = start_worker()
+    report_first_minute()
+    wait_until(130)
+    saved = tables_in("out")
+    process.signal(:stop)  // Otherwise it could make the folder again before the file is there.
+    change_files(() => {
+      io.rename("out", "old")
+      io.save("out", "a file\n")
+    })
+
+    process.signal(:cont)
+    wait(6s)
+    expect rival_in("old") is not none
+    expect stop(process) == 1
+    lines = ["0857", "0858", "0859", "0900", "0901", "0902"].map(
+      time => "couldn't publish 2027-03-01T{time}Z.csv: \"out\": it isn't a folder\n"
+    )
+    expect process.stderr() == lines.join("") + "traffic: tables that weren't published: 6\n"
+    expect read_file("out") == "a file\n" and tables_in("old") == saved
   })
 }
 

@@ -7,7 +7,7 @@ import /src/wiring
 with scenarios
 
 test "without --witnesses, --listen and --out are both needed" {
-  with_map(line_of_three, () => {
+  with_map(line_of_two, () => {
     expect run_command("--wiring map --out out") == refusal("--listen is needed (see --help)")
     expect run_command("--wiring map --listen 127.0.0.1:8090")
       == refusal("--out is needed (see --help)")
@@ -31,6 +31,12 @@ test "it refuses to start with a bad map, or beside another worker" {
 test "it refuses to start if two groups have the same members" {
   with_map("{paired_fabric}\ngroup again s2 s1\n", () => {
     expect run_command(arguments()) == refusal("map: line 14: those members already have a name")
+  })
+}
+
+test "it refuses to start if two switches have the same id" {
+  with_map("switch ta 1\nswitch tb 1\nrack a 10.0.1.0/24\nlink a ta\n", () => {
+    expect run_command(arguments()) == refusal("map: line 2: another switch has that id")
   })
 }
 

@@ -94,6 +94,21 @@ test "stopping with a full disk says how many tables were lost" {
   })
 }
 
+test "stopping waits for a hung disk just once, and logs the tables that it doesn't try" {
+  with_map(line_of_three, () => {
+    process = start_worker("--wait 2m")
+    DiskState.hung.begin()
+    process.signal(:term)
+    expect process.wait_for_exit(130s) == 1
+    expect process.stderr().lines() == [
+      "couldn't publish 2027-03-01T0858Z.csv: \"gave up waiting for the disk, and a change may have been made or may still happen\"",
+      "couldn't publish 2027-03-01T0859Z.csv: the disk had hung",
+      "couldn't publish 2027-03-01T0900Z.csv: the disk had hung",
+      "traffic: tables that weren't published: 3",
+    ]
+  })
+}
+
 test "stopping publishes every open minute, even if that takes several minutes" {
   with_map(line_of_three, () => {
     process = start_worker("--wait 1h")
