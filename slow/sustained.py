@@ -1,5 +1,5 @@
 #!/usr/bin/env python3
-"""Plays the fabric in test/fabric.py for eight minutes in real time, and prints what that cost.
+"""Plays the fabric in group_traffic.py for eight minutes in real time, and prints what that cost.
 
 The switches never wait for the worker, so if it falls behind, a row won't be complete. Run this in an
 empty folder, with the built program's path in PROGRAM and a free port in PORT.
@@ -11,10 +11,10 @@ import sys
 import time
 
 sys.path.insert(0, str(pathlib.Path(__file__).resolve().parent.parent / "test"))
-from harness import PORT, table, worker
+from helpers import group_traffic as fabric
+from helpers.group_traffic import RACKS, true_bytes
+from helpers.workers import PORT, table, worker
 from switches import Switch
-import fabric
-from fabric import RACKS, true_bytes
 
 MINUTES = 8
 
@@ -32,7 +32,7 @@ for id, bodies in enumerate(fabric.bodies_by_switch()):
         schedule.append((int(phase * 60_000), id, body))
 schedule.sort(key=lambda entry: entry[:2])
 
-with worker("wiring.txt", "5m"), socket.socket(socket.AF_INET, socket.SOCK_DGRAM) as out:
+with worker("wiring.txt", "--wait", "5m"), socket.socket(socket.AF_INET, socket.SOCK_DGRAM) as out:
     began = now()
     switches = [Switch(id, began - 60_000) for id in fabric.SWITCH_IDS]
     for minute in range(MINUTES):

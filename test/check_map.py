@@ -4,9 +4,9 @@ import os
 import socket
 import subprocess
 
-from harness import DEMO, PORT
+from helpers.workers import DEMO_MAP, PORT, PROGRAM
 
-command = [os.environ["PROGRAM"], "--wiring", DEMO / "wiring.txt", "--witnesses"]
+command = [PROGRAM, "--wiring", DEMO_MAP, "--witnesses"]
 with socket.socket(socket.AF_INET, socket.SOCK_DGRAM) as taken:
     taken.bind(("127.0.0.1", PORT))
     for options in [[], ["--listen", f"127.0.0.1:{PORT}", "--out", "tables"]]:

@@ -1,9 +1,9 @@
 #!/usr/bin/env python3
 """Plays the demo to the built program, with a real socket, disk and signal."""
-from harness import DEMO, PORT, table, worker
+from helpers.workers import DEMO_MAP, PORT, table, worker
 import switches
 
-with worker(DEMO / "wiring.txt", "5m"):
+with worker(DEMO_MAP, "--wait", "5m"):
     started = switches.play(PORT)
 
 first, second, third = (table(started + minute * 60_000) for minute in range(3))

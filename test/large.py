@@ -4,10 +4,8 @@
 Then it reports the same traffic to a worker with --min-bytes.
 """
 import shutil
-import socket
-import time
 
-from harness import PORT, table, wait_until_read, worker
+from helpers.workers import last_minute, send, table, wait_until_read, worker
 from switches import Switch
 
 RACKS, SPINES, RECORDS_PER_DATAGRAM = 1000, 16, 50
@@ -43,11 +41,10 @@ def datagrams_from(rack, start):
 
 # Rack 0's switch is dead.
 def rows_with(*options):
-    start = (int(time.time()) // 60 - 1) * 60_000
-    with worker("wiring.txt", "3m", options=options), socket.socket(type=socket.SOCK_DGRAM) as out:
+    start, _ = last_minute()
+    with worker("wiring.txt", "--wait", "3m", *options):
         for rack in range(1, RACKS):
-            for datagram in datagrams_from(rack, start):
-                out.sendto(datagram, ("127.0.0.1", PORT))
+            send(datagrams_from(rack, start))
             wait_until_read()
     return table(start)[1:]
 

@@ -1,19 +1,17 @@
 #!/usr/bin/env python3
-"""Reports one minute of the fabric in fabric.py, with one top switch dead, and checks each row."""
+"""Reports one minute of the fabric in group_traffic.py, with one top switch dead, and checks each row."""
 import socket
-import time
 
-from harness import PORT, table, wait_until_read, worker
+from helpers import group_traffic as fabric
+from helpers.group_traffic import RACKS, true_bytes
+from helpers.workers import PORT, last_minute, table, wait_until_read, worker
 from switches import Switch
-import fabric
-from fabric import RACKS, true_bytes
 
 fabric.write_map("wiring.txt")
 bodies = fabric.bodies_by_switch()
-start = (int(time.time()) // 60 - 1) * 60_000
-end = start + 60_000
+start, end = last_minute()
 
-with worker("wiring.txt", "5m"), socket.socket(socket.AF_INET, socket.SOCK_DGRAM) as out:
+with worker("wiring.txt", "--wait", "5m"), socket.socket(socket.AF_INET, socket.SOCK_DGRAM) as out:
     for id in fabric.SWITCH_IDS[1:]:
         switch = Switch(id, start)
         out.sendto(switch.layout(end, lag=60_000), ("127.0.0.1", PORT))

@@ -1,13 +1,11 @@
 #!/usr/bin/env python3
 """Moves, removes and replaces a running worker's folder, with real locks and the program's limits."""
 import concurrent.futures
-import os
 import pathlib
-import socket
 import subprocess
 import time
 
-from harness import PORT
+from helpers.workers import LINE_OF_TWO, PORT, command, last_minute, send, table, table_name, worker
 from switches import Switch
 
 # Each has a command to run first, the worker's --out, and the command that changes what that names.
@@ -25,34 +23,23 @@ def check(index, change):
     home, port = pathlib.Path(str(index)), PORT + index
     home.mkdir()
     subprocess.run(setup, shell=True, cwd=home, check=True)
-    start = (int(time.time()) // 60 - 1) * 60_000
-    switch, end = Switch(1, start), start + 60_000
+    start, end = last_minute()
+    switch = Switch(1, start)
 
-    command = [os.environ["PROGRAM"], "--wiring", "../map.txt", "--out", out, "--listen", f"127.0.0.1:{port}"]
-    with subprocess.Popen(command, cwd=home, stdout=subprocess.PIPE) as process:
-        try:
-            assert process.stdout.readline().startswith(b"listening")
-            with socket.socket(type=socket.SOCK_DGRAM) as sender:
-                for datagram in switch.layout(start), switch.records(end, [("10.0.1.1", "10.0.2.1", 6000, start, end)]):
-                    sender.sendto(datagram, ("127.0.0.1", port))
-            subprocess.run(shell_command, shell=True, cwd=home, check=True)
-            time.sleep(6)
+    with worker("../map.txt", out=out, port=port, stop_timeout=60, cwd=home):
+        send([switch.layout(start), switch.records(end, [("10.0.1.1", "10.0.2.1", 6000, start, end)])], port)
+        subprocess.run(shell_command, shell=True, cwd=home, check=True)
+        time.sleep(6)
 
-            # A worker takes its folder before its port.
-            second = subprocess.run(command, cwd=home, capture_output=True, text=True, timeout=30)
-            assert second.returncode == 2 and "another worker is publishing" in second.stderr, (change, second)
-            process.terminate()
-            assert process.wait(timeout=60) == 0, change
-        finally:
-            process.kill()
+        # A worker takes its folder before its port.
+        again = command("../map.txt", out=out, port=port)
+        second = subprocess.run(again, cwd=home, capture_output=True, text=True, timeout=30)
+        assert second.returncode == 2 and "another worker is publishing" in second.stderr, (change, second)
 
-    name = time.strftime("%Y-%m-%dT%H%MZ.csv", time.gmtime(start // 1000))
-    assert (home / out / name).read_text().splitlines()[2] == "a,b,6000,complete,ta,", change
-    assert not (home / "tables.old" / name).exists(), change
+    assert table(start, home / out)[2] == "a,b,6000,complete,ta,", change
+    assert not (home / "tables.old" / table_name(start)).exists(), change
 
 
-pathlib.Path("map.txt").write_text(
-    "switch ta 1\nswitch tb 2\nrack a 10.0.1.0/24\nrack b 10.0.2.0/24\nlink a ta\nlink b tb\nlink ta tb\n"
-)
+pathlib.Path("map.txt").write_text(LINE_OF_TWO)
 with concurrent.futures.ThreadPoolExecutor(len(CHANGES)) as pool:
     list(pool.map(check, range(len(CHANGES)), CHANGES))

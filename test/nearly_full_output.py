@@ -6,7 +6,7 @@ It has each kind of output, and those that take nothing at all. None may change 
 import concurrent.futures
 import os
 
-from outputs import closed_terminal, expect_clean_stop, pipe, tcp_socket, terminal, unix_socket, with_room
+from helpers.streams import closed_terminal, expect_clean_stop, pipe, tcp_socket, terminal, unix_socket, with_room
 
 outputs = {
     "closed terminal": closed_terminal(),

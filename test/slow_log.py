@@ -5,7 +5,7 @@ import os
 import pathlib
 import time
 
-from harness import DEMO, fill, worker
+from helpers.workers import DEMO_MAP, fill, last_minute, table_name, worker
 
 
 def read_slowly(descriptor):
@@ -17,8 +17,8 @@ def read_slowly(descriptor):
 
 
 # Every table is already there, so each gets a line. The last ones are in case this takes a while.
-now = int(time.time())
-names = [time.strftime("%Y-%m-%dT%H%MZ.csv", time.gmtime(now + minute * 60)) for minute in range(-1440, 5)]
+_, this_minute = last_minute()
+names = [table_name(this_minute + minute * 60_000) for minute in range(-1440, 5)]
 pathlib.Path("tables").mkdir()
 for name in names:
     pathlib.Path("tables", name).touch()
@@ -28,7 +28,7 @@ fill(log)
 with concurrent.futures.ThreadPoolExecutor() as pool:
     text = pool.submit(read_slowly, reader)
     try:
-        with worker(DEMO / "wiring.txt", "24h", stderr=log):
+        with worker(DEMO_MAP, "--wait", "24h", stderr=log):
             pass
     finally:
         os.close(log)

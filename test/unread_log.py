@@ -3,18 +3,15 @@
 import contextlib
 import os
 import pathlib
-import socket
 import time
 
-from harness import PORT, fill, table, worker
+from helpers.workers import LINE_OF_TWO, fill, send, table, worker
 from switches import Switch
 
-pathlib.Path("map.txt").write_text(
-    "switch ta 1\nswitch tb 2\nrack a 10.0.1.0/24\nrack b 10.0.2.0/24\nlink a ta\nlink b tb\nlink ta tb\n"
-)
+pathlib.Path("map.txt").write_text(LINE_OF_TWO)
 
 
-def last_minute():
+def minute_about_to_close():
     """Returns the last whole minute's start, and a wait that will close it in four or five seconds."""
     now = int(time.time())
     return (now // 60 - 1) * 60_000, f"{now % 60 + 5}s"
@@ -25,9 +22,7 @@ def report_with_junk(start):
     datagrams = [switch.layout(start)]
     for end in range(start + 10_000, start + 60_001, 10_000):
         datagrams += [switch.records(end, [("10.0.1.1", "10.0.2.1", 1000, end - 10_000, end)]), b"junk"]
-    with socket.socket(socket.AF_INET, socket.SOCK_DGRAM) as out:
-        for datagram in datagrams:
-            out.sendto(datagram, ("127.0.0.1", PORT))
+    send(datagrams)
 
 
 def expect_table(start):
@@ -41,7 +36,7 @@ def expect_table(start):
 
 _, log = os.pipe()
 fill(log)
-start, wait = last_minute()
-with worker("map.txt", wait, stderr=log):
+start, wait = minute_about_to_close()
+with worker("map.txt", "--wait", wait, stderr=log):
     report_with_junk(start)
     expect_table(start)

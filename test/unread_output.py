@@ -3,10 +3,10 @@
 import contextlib
 import os
 
-from harness import DEMO, PORT, table, worker
+from helpers.workers import DEMO_MAP, PORT, table, worker
 import switches
 
-with worker(DEMO / "wiring.txt", "5m") as process:
+with worker(DEMO_MAP, "--wait", "5m") as process:
     with open(f"/proc/{process.pid}/fd/1", "wb", buffering=0) as pipe, contextlib.suppress(BlockingIOError):
         os.set_blocking(pipe.fileno(), False)
         while True:

@@ -8,7 +8,7 @@ import subprocess
 import tempfile
 import time
 
-from harness import DEMO, PORT
+from helpers.workers import DEMO_MAP, command, running
 
 
 def terminal():
@@ -59,19 +59,15 @@ def with_room(make_output, room):
 
 
 def expect_clean_stop(output, wait_minutes=5, host="127.0.0.1"):
-    folder = tempfile.mkdtemp(dir=".")
-    command = [os.environ["PROGRAM"], "--wiring", DEMO / "wiring.txt", "--out", f"{folder}/tables"]
-    command += ["--listen", f"{host}:{PORT}", "--wait", f"{wait_minutes}m"]
-    with subprocess.Popen(command, stdout=output, stderr=subprocess.PIPE) as process:
-        try:
-            while not os.path.exists(f"{folder}/tables") and process.poll() is None:
-                time.sleep(0.1)
-            time.sleep(1)
-            process.terminate()
-            _, log = process.communicate(timeout=60 + wait_minutes)
-        finally:
-            process.kill()
+    out = f"{tempfile.mkdtemp(dir='.')}/tables"
+    arguments = command(DEMO_MAP, "--wait", f"{wait_minutes}m", out=out, host=host)
+    with running(arguments, stdout=output, stderr=subprocess.PIPE) as process:
+        while not os.path.exists(out) and process.poll() is None:
+            time.sleep(0.1)
+        time.sleep(1)
+        process.terminate()
+        _, log = process.communicate(timeout=60 + wait_minutes)
     assert (process.returncode, log) == (0, b""), (process.returncode, log)
 
     # One more minute may have begun while it ran.
-    assert len(os.listdir(f"{folder}/tables")) - wait_minutes in (1, 2)
+    assert len(os.listdir(out)) - wait_minutes in (1, 2)

@@ -5,7 +5,7 @@ import resource
 import subprocess
 import tempfile
 
-from harness import PORT
+from helpers.workers import PROGRAM, command, running, says_it_is_listening
 
 
 def rack_lines(rack, tops):
@@ -51,14 +51,13 @@ def write_map(name, fabric, share_left_out):
 
 def cpu_seconds(name, is_worker, limit):
     """The time to start listening or to print the witnesses. It's cut off soon after the limit."""
-    options = ["--listen", f"127.0.0.1:{PORT}", "--out", tempfile.mkdtemp(dir=".")] if is_worker else ["--witnesses"]
-    with subprocess.Popen(
-        [os.environ["PROGRAM"], "--wiring", name, *options],
+    with running(
+        command(name, out=tempfile.mkdtemp(dir=".")) if is_worker else [PROGRAM, "--wiring", name, "--witnesses"],
         stdout=subprocess.PIPE if is_worker else subprocess.DEVNULL,
         preexec_fn=lambda: resource.setrlimit(resource.RLIMIT_CPU, (int(limit) + 2,) * 2),
     ) as process:
         if is_worker:
-            has_worked = process.stdout.readline().startswith(b"listening")
+            has_worked = says_it_is_listening(process)
             os.kill(process.pid, 9)
         _, status, usage = os.wait4(process.pid, 0)
     seconds = usage.ru_utime + usage.ru_stime
