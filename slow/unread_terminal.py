@@ -7,6 +7,7 @@ import pathlib
 import sys
 
 sys.path.insert(0, str(pathlib.Path(__file__).resolve().parent.parent / "test"))
-from helpers.streams import expect_clean_stop, terminal
+from helpers.streams import terminal
+from helpers.workers import expect_clean_stop
 
 expect_clean_stop(terminal(), wait_minutes=11 * 60)

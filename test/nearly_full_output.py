@@ -6,7 +6,8 @@ It has each kind of output, and those that take nothing at all. None may change 
 import concurrent.futures
 import os
 
-from helpers.streams import closed_terminal, expect_clean_stop, pipe, tcp_socket, terminal, unix_socket, with_room
+from helpers.streams import closed_terminal, pipe, tcp_socket, terminal, unix_socket, with_room
+from helpers.workers import expect_clean_stop
 
 outputs = {
     "closed terminal": closed_terminal(),

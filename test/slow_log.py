@@ -5,7 +5,8 @@ import os
 import pathlib
 import time
 
-from helpers.workers import DEMO_MAP, fill, last_minute, table_name, worker
+from helpers.streams import fill
+from helpers.workers import DEMO_MAP, last_minute, table_name, worker
 
 
 def read_slowly(descriptor):
@@ -33,7 +34,7 @@ with concurrent.futures.ThreadPoolExecutor() as pool:
     finally:
         os.close(log)
 
-lines = text.result().strip().splitlines()
+lines = text.result().lstrip(".").splitlines()
 expected = [f"kept {name}, which was already there" for name in names]
 first = expected.index(lines[0])
 assert len(lines) >= 1441 and lines == expected[first : first + len(lines)], lines[-3:]

@@ -1,11 +1,11 @@
 #!/usr/bin/env python3
 """Runs the built program while its standard error is a full pipe that nobody reads."""
 import contextlib
-import os
 import pathlib
 import time
 
-from helpers.workers import LINE_OF_TWO, fill, send, table, worker
+from helpers.streams import full, pipe
+from helpers.workers import LINE_OF_TWO, send, table, worker
 from switches import Switch
 
 pathlib.Path("map.txt").write_text(LINE_OF_TWO)
@@ -34,8 +34,7 @@ def expect_table(start):
     raise TimeoutError("the table wasn't published when it was due")
 
 
-_, log = os.pipe()
-fill(log)
+log = full(pipe)
 start, wait = minute_about_to_close()
 with worker("map.txt", "--wait", wait, stderr=log):
     report_with_junk(start)

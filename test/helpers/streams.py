@@ -1,14 +1,10 @@
-"""Standard outputs that stop taking bytes, and a worker that's stopped while it has one."""
+"""Descriptors that nobody reads, to give the program as its standard output or error."""
 import contextlib
 import math
 import os
 import pty
 import socket
-import subprocess
-import tempfile
 import time
-
-from helpers.workers import DEMO_MAP, command, running
 
 
 def terminal():
@@ -33,17 +29,23 @@ def tcp_socket():
     return output.detach()
 
 
+def closed_pipe():
+    reader, output = os.pipe()
+    os.close(reader)
+    return output
+
+
 def closed_terminal():
     reader, output = pty.openpty()
     os.close(reader)
     return output
 
 
-def write_up_to(output, limit=math.inf):
-    """Returns how many bytes it took. The system may pass some on meanwhile, and so make more room."""
+def fill(output, limit=math.inf):
+    """Writes dots up to the limit or until there's no room, and returns how many it wrote."""
     count = 0
     os.set_blocking(output, False)
-    for _ in range(3):
+    for _ in range(3):  # The system may pass some on meanwhile, and so make more room.
         with contextlib.suppress(BlockingIOError):
             while count < limit:
                 count += os.write(output, b".")
@@ -52,22 +54,13 @@ def write_up_to(output, limit=math.inf):
     return count
 
 
-def with_room(make_output, room):
+def full(make_output):
     output = make_output()
-    write_up_to(output, write_up_to(make_output()) - room)
+    fill(output)
     return output
 
 
-def expect_clean_stop(output, wait_minutes=5, host="127.0.0.1"):
-    out = f"{tempfile.mkdtemp(dir='.')}/tables"
-    arguments = command(DEMO_MAP, "--wait", f"{wait_minutes}m", out=out, host=host)
-    with running(arguments, stdout=output, stderr=subprocess.PIPE) as process:
-        while not os.path.exists(out) and process.poll() is None:
-            time.sleep(0.1)
-        time.sleep(1)
-        process.terminate()
-        _, log = process.communicate(timeout=60 + wait_minutes)
-    assert (process.returncode, log) == (0, b""), (process.returncode, log)
-
-    # One more minute may have begun while it ran.
-    assert len(os.listdir(out)) - wait_minutes in (1, 2)
+def with_room(make_output, room):
+    output = make_output()
+    fill(output, fill(make_output()) - room)
+    return output

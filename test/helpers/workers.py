@@ -4,6 +4,7 @@ import os
 import pathlib
 import socket
 import subprocess
+import tempfile
 import time
 
 from helpers import DEMO
@@ -46,6 +47,22 @@ def worker(wiring, *options, out="tables", port=PORT, stop_timeout=120, **popen_
         stop(process, stop_timeout)
 
 
+def expect_clean_stop(output, wait_minutes=5, host="127.0.0.1"):
+    """Stops a new worker that has this standard output. It has to save every table, and log nothing."""
+    out = f"{tempfile.mkdtemp(dir='.')}/tables"
+    arguments = command(DEMO_MAP, "--wait", f"{wait_minutes}m", out=out, host=host)
+    with running(arguments, stdout=output, stderr=subprocess.PIPE) as process:
+        while not os.path.exists(out) and process.poll() is None:
+            time.sleep(0.1)
+        time.sleep(1)
+        process.terminate()
+        _, log = process.communicate(timeout=60 + wait_minutes)
+    assert (process.returncode, log) == (0, b""), (process.returncode, log)
+
+    # One more minute may have begun while it ran.
+    assert len(os.listdir(out)) - wait_minutes in (1, 2)
+
+
 def send(datagrams, port=PORT):
     with socket.socket(type=socket.SOCK_DGRAM) as out:
         for datagram in datagrams:
@@ -61,15 +78,6 @@ def wait_until_read(port=PORT):
             return
         time.sleep(0.001)
     raise TimeoutError("the worker has stopped reading")
-
-
-def fill(descriptor):
-    """Writes empty lines until there's no room for more."""
-    os.set_blocking(descriptor, False)
-    with contextlib.suppress(BlockingIOError):
-        while True:
-            os.write(descriptor, b"\n")
-    os.set_blocking(descriptor, True)
 
 
 def last_minute():
