@@ -1,5 +1,5 @@
 #!/usr/bin/env python3
-"""Plays the fabric in group_traffic.py for eight minutes in real time, and prints what that cost.
+"""Plays the fabric in test/helpers/group_traffic.py for eight minutes in real time, and prints the cost.
 
 The switches never wait for the worker, so if it falls behind, a row won't be complete. Run this in an
 empty folder, with the built program's path in PROGRAM and a free port in PORT.
@@ -11,8 +11,7 @@ import sys
 import time
 
 sys.path.insert(0, str(pathlib.Path(__file__).resolve().parent.parent / "test"))
-from helpers import group_traffic as fabric
-from helpers.group_traffic import RACKS, true_bytes
+from helpers.group_traffic import FABRIC, RACKS, bodies_by_switch, report, true_bytes
 from helpers.workers import PORT, table, worker
 from switches import Switch
 
@@ -24,23 +23,23 @@ def now():
 
 
 # Each switch spreads its datagrams over the minute, and begins with its layout.
-fabric.write_map("wiring.txt")
-schedule = []
-for id, bodies in enumerate(fabric.bodies_by_switch()):
+FABRIC.write_map("wiring.txt")
+reporting, schedule = bodies_by_switch(), []
+for id, bodies in reporting.items():
     for index, body in enumerate([None] + bodies):
-        phase = (index + id / len(fabric.SWITCH_IDS)) / (len(bodies) + 1)
+        phase = (index + id / len(reporting)) / (len(bodies) + 1)
         schedule.append((int(phase * 60_000), id, body))
 schedule.sort(key=lambda entry: entry[:2])
 
 with worker("wiring.txt", "--wait", "5m"), socket.socket(socket.AF_INET, socket.SOCK_DGRAM) as out:
     began = now()
-    switches = [Switch(id, began - 60_000) for id in fabric.SWITCH_IDS]
+    switches = {id: Switch(id, began - 60_000) for id in reporting}
     for minute in range(MINUTES):
         for offset, id, body in schedule:
             sent = began + minute * 60_000 + offset
             time.sleep(max(sent - now(), 0) / 1000)
             switch = switches[id]
-            datagram = fabric.report(switch, sent, body) if body else switch.layout(sent, lag=60_000)
+            datagram = report(switch, sent, body) if body else switch.layout(sent, lag=60_000)
             out.sendto(datagram, ("127.0.0.1", PORT))
 
 usage = resource.getrusage(resource.RUSAGE_CHILDREN)

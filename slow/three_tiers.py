@@ -7,6 +7,7 @@ import pathlib
 import sys
 
 sys.path.insert(0, str(pathlib.Path(__file__).resolve().parent.parent / "test"))
-from helpers.start_times import expect_at_most_triple, three_tiers
+from helpers.fabrics import three_tiers
+from helpers.start_times import expect_at_most_triple
 
 expect_at_most_triple("968 racks in three tiers", three_tiers(22))

@@ -5,32 +5,25 @@ Then it reports the same traffic to a worker with --min-bytes.
 """
 import shutil
 
+from helpers.fabrics import subnet, two_tiers
 from helpers.workers import last_minute, send, table, wait_until_read, worker
 from switches import Switch
 
 RACKS, SPINES, RECORDS_PER_DATAGRAM = 1000, 16, 50
 
 
-def subnet(rack):
-    return f"10.{rack // 256}.{rack % 256}"
-
-
 def true_bytes(sender, receiver):
     return 1 + sender * RACKS + receiver
 
 
-with open("wiring.txt", "w") as wiring:
-    for rack in range(RACKS):
-        print(f"switch t{rack} {rack}\nrack r{rack} {subnet(rack)}.0/24\nlink r{rack} t{rack}", file=wiring)
-    for spine in range(SPINES):
-        print(f"switch s{spine} {RACKS + spine}", file=wiring)
-        print(f"link s{spine}", *(f"t{rack}" for rack in range(RACKS)), file=wiring)
-
+fabric = two_tiers(RACKS, SPINES)
+fabric.write_map("wiring.txt")
+ids = fabric.ids()
 hosts = [f"{subnet(rack)}.1" for rack in range(RACKS)]
 
 
 def datagrams_from(rack, start):
-    switch, end = Switch(rack, start), start + 60_000
+    switch, end = Switch(ids[f"t{rack}"], start), start + 60_000
     paths = [(rack, other) for other in range(RACKS)]
     paths += [(other, rack) for other in range(RACKS) if other != rack]
     flows = [(hosts[a], hosts[b], true_bytes(a, b), start, end) for a, b in paths]

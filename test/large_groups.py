@@ -1,24 +1,24 @@
 #!/usr/bin/env python3
-"""Reports one minute of the fabric in group_traffic.py, with one top switch dead, and checks each row."""
+"""Reports one minute of the fabric in helpers/group_traffic.py, with one top switch dead, and checks each row."""
 import socket
 
-from helpers import group_traffic as fabric
-from helpers.group_traffic import RACKS, true_bytes
+from helpers.group_traffic import FABRIC, RACKS, bodies_by_switch, report, true_bytes
 from helpers.workers import PORT, last_minute, table, wait_until_read, worker
 from switches import Switch
 
-fabric.write_map("wiring.txt")
-bodies = fabric.bodies_by_switch()
+FABRIC.write_map("wiring.txt")
+reporting = bodies_by_switch()
+del reporting[FABRIC.ids()["t0a"]]
 start, end = last_minute()
 
 with worker("wiring.txt", "--wait", "5m"), socket.socket(socket.AF_INET, socket.SOCK_DGRAM) as out:
-    for id in fabric.SWITCH_IDS[1:]:
+    for id, bodies in reporting.items():
         switch = Switch(id, start)
         out.sendto(switch.layout(end, lag=60_000), ("127.0.0.1", PORT))
-        for index, body in enumerate(bodies[id]):
+        for index, body in enumerate(bodies):
             if index % 10 == 0:
                 wait_until_read()
-            out.sendto(fabric.report(switch, end, body), ("127.0.0.1", PORT))
+            out.sendto(report(switch, end, body), ("127.0.0.1", PORT))
         out.sendto(switch.layout(end), ("127.0.0.1", PORT))
 
 rows = table(start)[1:]
