@@ -1,16 +1,40 @@
 import ./maps { line_of_three, line_of_two }
 import ./senders { Order, Record, Sender }
 
-// The collector starts at 1:00, and waits for a minute.
-fn with_collector(scene: fn(edit Collector)) {
-  map = wiring.parse(line_of_three)
+// By default the collector starts at 1:00, and waits for a minute.
+pub fn with_collector<R: Owned>(
+  map_text: Str = line_of_three,
+  wait: Wait = 1m,
+  now: Millis = 60_000,
+  scene: fn(edit Collector) -> R,
+) -> R {
+  map = wiring.parse(map_text)
   all = witnesses.find(map)
-  var collector = Collector.new(map, all, 1m, 60_000)
+  var collector = Collector.new(map, all, wait, now)
   scene(edit collector)
 }
 
+pub fn table_of(collector: Collector, closed: ClosedMinute) -> Text {
+  closed.to_csv(collector.map, collector.witnesses)
+}
+
 fn Collector.a_to_b(edit self, now: Millis) -> Text? {
-  (try @close_if_due(now)).to_csv(@map, @witnesses).lines()[2]
+  closed = try @close_if_due(now)
+  table_of(self, closed).lines()[2]
+}
+
+// Closes all that's due, and returns those minutes.
+fn Collector.minutes_due(edit self, now: Millis) -> List<Minute> {
+  var due = List<Minute>()
+  while @close_if_due(now) is some(closed) { due.push(closed.minute) }
+  due
+}
+
+// Returns the minutes that are closed by stopping.
+fn Collector.stop(edit self, now: Millis) -> List<Minute> {
+  var open = List<Minute>()
+  while @close_for_stop(now) is some(closed) { open.push(closed.minute) }
+  open
 }
 
 fn Collector.hear_from(edit self, id: u32, sent: Millis, records: [Record]) {
@@ -65,26 +89,35 @@ test "a switch that isn't a path's witness adds nothing to it" {
 test "when the clock leaps by years, only the minutes that have traffic are closed" {
   with_collector(collector => {
     collector.hear_from(1, 90_000, [conversation])
-    var closed = List<Minute>()
-    while collector.close_if_due(1 << 40) is some(each) { closed.push(each.minute) }
-    expect closed == [0, 1] and collector.tallies.first_open == minute_of(1 << 40) - 1
+    expect collector.minutes_due(1 << 40) == [0, 1]
+    expect collector.tallies.first_open == minute_of(1 << 40) - 1
   })
 }
 
 test "when the clock leaps by no more than ten minutes, every minute is closed" {
-  with_collector(collector => {
-    var count = 0
-    while collector.close_if_due(11 * 60_000) is not none { count += 1 }
-    expect count == 10
-  })
+  with_collector(collector => { expect collector.minutes_due(11 * 60_000).size == 10 })
 }
 
-type Halves = Int where 0 <= it <= 8
+type Steps = Int where 0 <= it <= 8
 type LeapMinutes = Int where 0 <= it <= 30
 type WaitMinutes = Int where 1 <= it <= 20
 
-// A record, whose times are in half minutes before the clock leaps.
-data Piece { ended: Halves, length: Halves, has_bytes: Bool }
+// A record, whose times each test turns into milliseconds in its own way.
+data Piece { ended: Steps, length: Steps, has_bytes: Bool }
+
+fn Piece.record(self, start: Int, end: Int) -> Record {
+  Record { from: 1, to: 2, bytes: if @has_bytes { 900 } else { 0 }, start, end }
+}
+
+// Returns the last minute with traffic, or else 0. A record that ends just as a minute begins has
+// no bytes in it.
+fn last_busy(records: [Record]) -> Int {
+  records
+      .filter(record => record.bytes > 0)
+      .map(record => max(record.start, record.end - 1) / 60_000)
+      .max()
+    else 0
+}
 
 test "after any leap, the minutes up to the last with traffic get tables, and at most ten more" (
   pieces: [Piece; 2],
@@ -94,31 +127,22 @@ test "after any leap, the minutes up to the last with traffic get tables, and at
   (now, first) = (start_of(100), 100 - wait)
   records = pieces.map(piece => {
     end = now - piece.ended * 30_000
-    bytes: u64 = if piece.has_bytes { 900 } else { 0 }
-    Record { ..conversation, bytes, start: end - piece.length * 30_000, end }
+    piece.record(end - piece.length * 30_000, end)
   })
 
-  map = wiring.parse(line_of_three)
-  all = witnesses.find(map)
-  var collector = Collector.new(map, all, 1m * wait, now), closed = List<Minute>()
-  collector.hear_from(1, now, records)
-  while collector.close_if_due(now + leap * 60_000) is some(each) { closed.push(each.minute) }
-
-  // A record that ends just as a minute begins has no bytes in it.
-  last_busy = records
-    .filter(record => record.bytes > 0)
-    .map(record => max(record.start, record.end - 1) / 60_000)
-    .max()
-  busy = max((last_busy else 0) + 1 - first, 0)
+  busy = max(last_busy(records) + 1 - first, 0)
   count = if leap - busy > 10 { busy } else { leap }
-  expect closed == List.filled_by(count, index => first + index)
-  expect collector.tallies.first_open == first + leap
-  expect collector.left_out.minutes == leap - count
+  with_collector(wait: 1m * wait, now: now, collector => {
+    collector.hear_from(1, now, records)
+    expect collector.minutes_due(now + leap * 60_000) == List.filled_by(count, at => first + at)
+    expect collector.tallies.first_open == first + leap
+    expect collector.left_out.minutes == leap - count
+  })
 }
 
 test "when the clock is set back, the minutes that have traffic are closed first" {
   with_collector(collector => {
-    while collector.close_if_due(600_000) is not none {}
+    _ = collector.minutes_due(600_000)
     var switch = Sender { id: 1, started: 540_000 }
     record = Record { ..conversation, start: 540_000, end: 600_000 }
     collector.receive(switch.layout(540_000), 600_000)
@@ -127,7 +151,7 @@ test "when the clock is set back, the minutes that have traffic are closed first
     // The minute from 9:00 is open, so it's still the next one at 8:00.
     expect collector.close_if_due(480_000) is none and collector.take_log_lines() == []
     expect collector.a_to_b(479_999) == "a,b,900,complete,top-a,"
-    while collector.close_if_due(479_999) is not none {}
+    _ = collector.minutes_due(479_999)
     expect collector.tallies.first_open == 6
     expect collector.take_log_lines() == ["the clock was set back, so collecting began again"]
     expect collector.take_log_lines() == []
@@ -150,23 +174,22 @@ test "whatever the clock does, no figure is wrong, and later minutes are whole a
   errors: [ClockError; 6],
 ) {
   first = 10_000_000
-  map = wiring.parse(line_of_three)
-  all = witnesses.find(map)
-  var collector = Collector.new(map, all, 1m, start_of(first) + errors[0].ms)
   var switch = Sender { id: 1, started: start_of(first) }, previous = List<u8>()
   var rows = Map<Minute, Text>()
-  for turn in 0..30 {
-    sent = start_of(first) + (turn + 1) * 20_000
-    now = sent + (errors.get(turn)?.ms else 0)
-    while collector.close_if_due(now) is some(closed) {
-      _ = rows.get_or_insert(closed.minute, closed.to_csv(map, all).lines()[2])
-    }
+  with_collector(now: start_of(first) + errors[0].ms, collector => {
+    for turn in 0..30 {
+      sent = start_of(first) + (turn + 1) * 20_000
+      now = sent + (errors.get(turn)?.ms else 0)
+      while collector.close_if_due(now) is some(closed) {
+        _ = rows.get_or_insert(closed.minute, table_of(collector, closed).lines()[2])
+      }
 
-    record = Record { from: 1, to: 2, bytes: 10, start: sent - 20_000, end: sent }
-    report = switch.records(sent, [record])
-    for bytes in [report, previous, switch.layout(sent)] { collector.receive(bytes, now) }
-    previous = report
-  }
+      record = Record { from: 1, to: 2, bytes: 10, start: sent - 20_000, end: sent }
+      report = switch.records(sent, [record])
+      for bytes in [report, previous, switch.layout(sent)] { collector.receive(bytes, now) }
+      previous = report
+    }
+  })
 
   for minute, row in rows {
     cells = row.split(',').list()
@@ -179,61 +202,57 @@ test "whatever the clock does, no figure is wrong, and later minutes are whole a
   for minute in first + 5..first + 9 { expect rows.get(minute) == "a,b,30,complete,top-a," }
 }
 
-test "shutting down just after a leap of years doesn't close the minutes in between" {
+test "stopping just after a leap of years doesn't close the minutes in between" {
   with_collector(collector => {
-    expect collector.close_for_stop(1 << 40)?.minute == minute_of(1 << 40) - 1
+    expect collector.stop(1 << 40) == [minute_of(1 << 40) - 1, minute_of(1 << 40)]
   })
 }
 
-test "shutting down closes each minute that has begun" {
+test "stopping closes each minute that has begun" {
   with_collector(collector => {
-    var closed = List<Minute>()
-    stopped = each(60_000, 61_000, 119_999)
-    while collector.close_for_stop(stopped) is some(each) { closed.push(each.minute) }
-    expect closed == [0, 1]
+    expect collector.stop(each(60_000, 61_000, 119_999)) == [0, 1]
   })
 }
 
 type SetBackSeconds = Int where 0 <= it < 420
 
 // The minutes from 95 are open, and the clock isn't set back so far that collecting begins again.
-test "shutting down closes the minutes that have begun or lead up to traffic, each just once" (
+test "stopping closes the minutes that have begun or lead up to traffic, each just once" (
   pieces: [Piece; 2],
   set_back: SetBackSeconds,
 ) {
   now = start_of(100) + 59_999
   records = pieces.map(piece => {
     end = start_of(101) + 5000 - piece.ended * 32_500
-    bytes: u64 = if piece.has_bytes { 900 } else { 0 }
-    Record { ..conversation, bytes, start: end - piece.length * 5000, end }
+    piece.record(end - piece.length * 5000, end)
   })
 
-  map = wiring.parse(line_of_three)
-  all = witnesses.find(map)
-  var collector = Collector.new(map, all, 5m, now), closed = List<Minute>()
-  var switch = Sender { id: 1, started: 0 }
-  collector.receive(switch.layout(0), now)
-  collector.receive(switch.records(start_of(101) + 5000, records), now)
   stopped = now - set_back * 1000
-  while collector.close_for_stop(stopped) is some(each) { closed.push(each.minute) }
-
-  last_busy = records
-    .filter(record => record.bytes > 0)
-    .map(record => max(record.start, record.end - 1) / 60_000)
-    .max()
-  last = max(last_busy else 0, stopped / 60_000)
-  expect closed == List.filled_by(last + 1 - 95, index => 95 + index)
-  expect collector.take_log_lines() == []
+  last = max(last_busy(records), stopped / 60_000)
+  with_collector(wait: 5m, now: now, collector => {
+    var switch = Sender { id: 1, started: 0 }
+    collector.receive(switch.layout(0), now)
+    collector.receive(switch.records(start_of(101) + 5000, records), now)
+    expect collector.stop(stopped) == List.filled_by(last + 1 - 95, index => 95 + index)
+    expect collector.take_log_lines() == []
+  })
 }
 
-// Returns the rows from a to b of the first four minutes, which are open until all has arrived.
-fn rows_after(arrivals: [List<u8>]) -> List<Text> {
-  map = wiring.parse(line_of_three)
-  all = witnesses.find(map)
-  var collector = Collector.new(map, all, 5m, 0), rows = List<Text>()
-  for bytes in arrivals { collector.receive(bytes, 300_000) }
-  while collector.a_to_b(540_000) is some(row) { rows.push(row) }
-  rows
+// Returns the rows from a to b of `count` minutes from `start`. Those are open until all has
+// arrived, ten minutes after it.
+fn rows_after(
+  arrivals: [List<u8>],
+  map_text: Str = line_of_three,
+  start: Millis = 0,
+  count: Size = 4,
+) -> List<Text> {
+  now = start + 600_000
+  with_collector(map_text, 10m, now, collector => {
+    for bytes in arrivals { collector.receive(bytes, now) }
+    var rows = List<Text>()
+    while collector.a_to_b(now + count * 60_000) is some(row) { rows.push(row) }
+    rows
+  })
 }
 
 // Reports 10 bytes from a to b, just as the minute ends.
@@ -311,17 +330,6 @@ test "after a hidden restart, a proper one makes later minutes whole again" {
 
 const ten_o_clock = 1_803_895_200_000
 
-// Returns the rows from a to b of the minutes from 10:00, which are open until all has arrived.
-fn rows_from_ten(arrivals: [List<u8>], count: Size) -> List<Text> {
-  map = wiring.parse(line_of_two)
-  all = witnesses.find(map)
-  now = ten_o_clock + 600_000
-  var collector = Collector.new(map, all, 10m, now), rows = List<Text>()
-  for bytes in arrivals { collector.receive(bytes, now) }
-  while collector.a_to_b(now + count * 60_000) is some(row) { rows.push(row) }
-  rows
-}
-
 // Reports 100 bytes a second from a to b, between these seconds after 10:00.
 fn Sender.report_between(edit self, from: Int, to: Int) -> List<u8> {
   (start, end) = (ten_o_clock + from * 1000, ten_o_clock + to * 1000)
@@ -343,12 +351,12 @@ test "a switch that boots in 1970 doesn't have the minutes that its clock skips"
     from_tb.push(tb.report_between(minute * 60, minute * 60 + 60))
   }
 
-  expect rows_from_ten(from_ta + from_tb, 3) == [
+  expect rows_after(from_ta + from_tb, line_of_two, ten_o_clock, count: 3) == [
     "a,b,6000,substituted,tb,ta:skipped",
     "a,b,6000,substituted,tb,ta:skipped",
     "a,b,6000,complete,ta,",
   ]
-  expect rows_from_ten(from_ta, 3) == [
+  expect rows_after(from_ta, line_of_two, ten_o_clock, count: 3) == [
     "a,b,,missing,,ta:skipped tb:silent",
     "a,b,3000,partial,ta,ta:skipped tb:silent",
     "a,b,6000,complete,ta,",
@@ -365,7 +373,7 @@ test "five minutes between heartbeats is no jump and a millisecond more is, in a
     arrivals.insert(each(0..=arrivals.size), ta.heartbeat(ten_o_clock + sent))
   }
 
-  rows = rows_from_ten(arrivals, 7)
+  rows = rows_after(arrivals, line_of_two, ten_o_clock, count: 7)
   for minute in 0..6 {
     expect rows[minute] == if pause == 300_000 { ta_is_idle } else { ta_skipped }
   }
@@ -453,13 +461,16 @@ fn tables_for(traffic: [Conversation], accidents: [Accident], wait: Wait) -> Lis
   arrivals.sort_by(arrival => arrival.at)
   arrivals.push(Arrival { at: 600_000, bytes: [] })
 
-  map = wiring.parse(line_of_three)
-  all = witnesses.find(map)
-  var collector = Collector.new(map, all, wait, 0), csvs = List<Text>()
-  for arrival in arrivals {
-    while collector.close_if_due(arrival.at) is some(closed) { csvs.push(closed.to_csv(map, all)) }
-    collector.receive(arrival.bytes, arrival.at)
-  }
+  var csvs = List<Text>()
+  with_collector(wait: wait, now: 0, collector => {
+    for arrival in arrivals {
+      while collector.close_if_due(arrival.at) is some(closed) {
+        csvs.push(table_of(collector, closed))
+      }
+
+      collector.receive(arrival.bytes, arrival.at)
+    }
+  })
 
   csvs
 }
