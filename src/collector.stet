@@ -124,7 +124,7 @@ fn count(
   flows: [Flow],
   switch: Switch,
   map: Wiring,
-  all: Witnesses,
+  witnesses: Witnesses,
   edit tallies: Tallies,
   edit left_out: LeftOut,
 ) {
@@ -132,7 +132,7 @@ fn count(
   claim tallies.first_open == old tallies.first_open
   claim every minute: Minute, view: View {
     if minute >= tallies.first_open {
-      is_counted = view.switch == switch and all.has_member(view.path, switch)
+      is_counted = view.switch == switch and witnesses.has_member(view.path, switch)
       gain = if is_counted { bytes_along(view.path, minute, flows, map) } else { 0 }
       tallies.bytes_in(minute, view) == (old tallies).bytes_in(minute, view) + gain
     }
@@ -145,7 +145,7 @@ fn count(
     }
 
     path = RackPath { from, to }
-    if all.of(path).any(witness => witness.members.has(switch)) {
+    if witnesses.of(path).any(witness => witness.members.has(switch)) {
       left_out.late_bytes += tallies.add(View { path, switch }, flow.volume)
     }
   }

@@ -9,8 +9,8 @@ pub fn with_collector<R: Owned>(
   scene: fn(edit Collector) -> R,
 ) -> R {
   map = wiring.parse(map_text)
-  all = witnesses.find(map)
-  var collector = Collector.new(map, all, wait, now)
+  witnesses = Witnesses.new(map)
+  var collector = Collector.new(map, witnesses, wait, now)
   scene(edit collector)
 }
 

@@ -79,13 +79,13 @@ fn read_map(options: Options) -> Wiring {
 // Fails if the worker can't start.
 fn start_and_run(options: Options, listen: net.Address, out: cli.File) -> u8 {
   map = read_map(options)
-  all = witnesses.find(map)
-  unrouted = all.count_paths_with_none()
+  witnesses = Witnesses.new(map)
+  unrouted = witnesses.count_paths_with_none()
   if unrouted > 0 { Log.line("paths with no route: {unrouted}") }
 
   folder = out.path()
   with OutFolder = Holder.new() {
-    folders.hold_during(folder, () => listen_and_run(options, listen, folder, map, all))
+    folders.hold_during(folder, () => listen_and_run(options, listen, folder, map, witnesses))
   }
 }
 
@@ -94,7 +94,7 @@ fn listen_and_run(
   listen: net.Address,
   folder: Path,
   map: Wiring,
-  all: Witnesses,
+  witnesses: Witnesses,
 ) -> u8 {
   socket = net.listen_udp(listen.host, listen.port)
   if Datagrams.set_option(socket, :receive_buffer, :number(socket_buffer_bytes)) is :failed(_) {
@@ -103,7 +103,7 @@ fn listen_and_run(
 
   output = Output.new()
   output.announce("listening on {listen}")
-  worker.run(socket, map, all, options.wait, options.min_bytes, folder, output) catch e {
+  worker.run(socket, map, witnesses, options.wait, options.min_bytes, folder, output) catch e {
     return io.report(1, "traffic: {e}")
   }
 
@@ -113,8 +113,10 @@ fn listen_and_run(
 // Fails if the map can't be used.
 fn print_witnesses(options: Options) -> u8 {
   map = read_map(options)
-  all = witnesses.find(map)
-  io.with_stdout(add => all.write_csv(map, add)) catch e { return io.report(1, "traffic: {e}") }
+  witnesses = Witnesses.new(map)
+  io.with_stdout(add => witnesses.write_csv(map, add)) catch e {
+    return io.report(1, "traffic: {e}")
+  }
 
   0
 }

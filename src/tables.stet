@@ -122,21 +122,26 @@ fn ClosedMinute.is_quiet(
 }
 
 // Returns the table as CSV, with a row for every path that isn't quiet.
-pub fn ClosedMinute.to_csv(self, map: Wiring, all: Witnesses, min_bytes: MinBytes = 0) -> Text {
-  claim result.bytes == @expected_csv(map, all, min_bytes)
+pub fn ClosedMinute.to_csv(
+  self,
+  map: Wiring,
+  witnesses: Witnesses,
+  min_bytes: MinBytes = 0,
+) -> Text {
+  claim result.bytes == @expected_csv(map, witnesses, min_bytes)
 
   var csv = "from,to,bytes,status,witness,gaps\n"
   for from in 0..map.rack_names.size {
     invariant csv.bytes
       == "from,to,bytes,status,witness,gaps\n".bytes + range_list(0, from)
-        .flat_map(each => @expected_rows(map, all, min_bytes, each, map.rack_names.size))
+        .flat_map(each => @expected_rows(map, witnesses, min_bytes, each, map.rack_names.size))
 
     spec before = csv.bytes
     for to in 0..map.rack_names.size {
-      invariant csv.bytes == before + @expected_rows(map, all, min_bytes, from, to)
+      invariant csv.bytes == before + @expected_rows(map, witnesses, min_bytes, from, to)
 
       path = RackPath { from: Rack(from), to: Rack(to) }
-      candidates = all.of(path)
+      candidates = witnesses.of(path)
       if not @is_quiet(path, candidates, min_bytes) { csv.add(@row(map, path, candidates)) }
     }
   }
@@ -189,24 +194,29 @@ fn ClosedMinute.gaps_of(self, map: Wiring, witness: Witness) -> Text {
 // The rest of this file is the table as README.md describes it, for the claims above. It mustn't
 // share a helper with them, or one slip would change both.
 
-pub spec fn ClosedMinute.expected_csv(self, map: Wiring, all: Witnesses, min_bytes: Int) -> [u8] {
+pub spec fn ClosedMinute.expected_csv(
+  self,
+  map: Wiring,
+  witnesses: Witnesses,
+  min_bytes: Int,
+) -> [u8] {
   racks = map.rack_names.size
   "from,to,bytes,status,witness,gaps\n".bytes
-    + range_list(0, racks).flat_map(from => @expected_rows(map, all, min_bytes, from, racks))
+    + range_list(0, racks).flat_map(from => @expected_rows(map, witnesses, min_bytes, from, racks))
 }
 
 // The rows from one rack to the first `count` racks.
 spec fn ClosedMinute.expected_rows(
   self,
   map: Wiring,
-  all: Witnesses,
+  witnesses: Witnesses,
   min_bytes: Int,
   from: Size,
   count: Size,
 ) -> [u8] {
   range_list(0, count).flat_map(to => {
     path = RackPath { from: Rack(from), to: Rack(to) }
-    candidates = all.listed_for(path)
+    candidates = witnesses.listed_for(path)
     if @is_left_out(path, candidates, min_bytes) {
       []
     } else {

@@ -28,7 +28,7 @@ fn table_for(
   }
 
   closed = ClosedMinute { minute: 0, coverage: switches.map(each => each.0), tally: open.close() }
-  closed.to_csv(map, witnesses.find(map), min_bytes)
+  closed.to_csv(map, Witnesses.new(map), min_bytes)
 }
 
 fn a_to_b(switches: [(Coverage, ByteCount)], map_text: Str = in_a_line) -> Text {

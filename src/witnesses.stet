@@ -32,7 +32,7 @@ pub type Witnesses {
 // For each switch, how many other switches lie between it and a rack, if it can be reached.
 type Hops = List<Size?>
 
-pub fn find(map: Wiring) -> Witnesses {
+pub fn Witnesses.new(map: Wiring) -> Witnesses {
   hops = map.uplinks.map(uplinks => hops_from(map, uplinks))
   var by_path = List<List<Frozen<Witness>>>(), known = Map<List<Switch>, Frozen<Witness>>()
   for from in hops {

@@ -11,7 +11,7 @@ const devices = """
 fn names(links: Str, from: Size, to: Size) -> Text {
   map = wiring.parse("{devices}\n{links.replace(";", "\n")}")
   path = RackPath { from: Rack(from), to: Rack(to) }
-  find(map).of(path).map(witness => map.name_of_all(witness.members)).join(" ")
+  Witnesses.new(map).of(path).map(witness => map.name_of_all(witness.members)).join(" ")
 }
 
 test "each switch on the only route is a witness, nearest to the sender first" {
