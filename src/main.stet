@@ -11,6 +11,7 @@ import ./folders { Holder, OutFolder }
 import ./logs { Backlog, Unwritten }
 import ./outputs { Output }
 import ./publisher
+import ./setups { Setup }
 import ./tables { MinBytes }
 import ./wiring { Wiring }
 import ./witnesses { Witnesses }
@@ -57,7 +58,7 @@ claim never uses io.Folder.save_new except [folders.save]
 
 // The tasks share a core, so a line that nobody reads would stop them all. That's why `Log` isn't
 // in this list: every line, even a library's, has to go to the backlog.
-fn serve(options: Options, listen: net.Address, out: cli.File) -> u8
+fn run_with_log_backlog(options: Options, listen: net.Address, out: cli.File) -> u8
     uses files, network, tasks, Clock, Random, Timer, Datagrams.set_option, Exec.standard_stream,
       Log.implement, Sockets.local_address, Stderr, Stdout, Terminal.is_terminal {
   claim never uses Stderr except [logs.write]
@@ -65,9 +66,7 @@ fn serve(options: Options, listen: net.Address, out: cli.File) -> u8
   claim never uses Stdout except [io.write_stdout]
   claim never uses io.write_stdout except [Output.announce]
 
-  with Log, Unwritten = Backlog.new() {
-    logs.write_during(() => start_and_run(options, listen, out))
-  }
+  with Log, Unwritten = Backlog.new() { logs.write_during(() => run_worker(options, listen, out)) }
 }
 
 fn read_map(options: Options) -> Wiring {
@@ -76,8 +75,8 @@ fn read_map(options: Options) -> Wiring {
   }
 }
 
-// Fails if the worker can't start.
-fn start_and_run(options: Options, listen: net.Address, out: cli.File) -> u8 {
+// Fails if the worker can't start. Otherwise it returns the exit code, once it has stopped.
+fn run_worker(options: Options, listen: net.Address, out: cli.File) -> u8 {
   map = read_map(options)
   witnesses = Witnesses.new(map)
   unrouted = witnesses.count_paths_with_none()
@@ -85,29 +84,33 @@ fn start_and_run(options: Options, listen: net.Address, out: cli.File) -> u8 {
 
   folder = out.path()
   with OutFolder = Holder.new() {
-    folders.hold_during(folder, () => listen_and_run(options, listen, folder, map, witnesses))
+    folders.hold_during(folder, () => {
+      socket = open_socket(listen)
+      output = Output.new()
+      output.announce("listening on {listen}")
+
+      setup = Setup {
+        map,
+        witnesses,
+        wait: options.wait,
+        min_bytes: options.min_bytes,
+        folder,
+        output,
+      }
+
+      worker.run(socket, setup) catch e { return io.report(1, "traffic: {e}") }
+      0
+    })
   }
 }
 
-fn listen_and_run(
-  options: Options,
-  listen: net.Address,
-  folder: Path,
-  map: Wiring,
-  witnesses: Witnesses,
-) -> u8 {
+fn open_socket(listen: net.Address) -> net.Socket {
   socket = net.listen_udp(listen.host, listen.port)
   if Datagrams.set_option(socket, :receive_buffer, :number(socket_buffer_bytes)) is :failed(_) {
     Log.line("couldn't enlarge the socket's buffer, so bursts may be lost")
   }
 
-  output = Output.new()
-  output.announce("listening on {listen}")
-  worker.run(socket, map, witnesses, options.wait, options.min_bytes, folder, output) catch e {
-    return io.report(1, "traffic: {e}")
-  }
-
-  0
+  socket
 }
 
 // Fails if the map can't be used.
@@ -123,9 +126,9 @@ fn print_witnesses(options: Options) -> u8 {
 
 fn main() -> u8 {
   // Checking a map can't disturb a running worker, whatever else is on the command line.
-  claim before serve(options, _, _) { not options.witnesses }
-  claim never uses network except [serve]
-  claim never uses files except [serve, io.read_text]
+  claim before run_with_log_backlog(options, _, _) { not options.witnesses }
+  claim never uses network except [run_with_log_backlog]
+  claim never uses files except [run_with_log_backlog, io.read_text]
 
   options = cli.read<Options>("traffic") catch e { return cli.report(e) }
   if options.witnesses {
@@ -137,7 +140,7 @@ fn main() -> u8 {
 
   // A day's tables may be open, so stopping has no limit of its own. Each save has one.
   (exit_code, _) = sockets.until_signal([:term, :int, :hup], forever, () => {
-    serve(options, listen, out) catch e { io.report(2, "traffic: {e}") }
+    run_with_log_backlog(options, listen, out) catch e { io.report(2, "traffic: {e}") }
   })
 
   exit_code

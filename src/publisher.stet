@@ -5,10 +5,8 @@ import tasks
 import time
 import ./folders
 import ./minutes { Minute, start_of }
-import ./outputs { Output }
-import ./tables { ClosedMinute, MinBytes }
-import ./wiring { Wiring }
-import ./witnesses { Witnesses }
+import ./setups { Setup }
+import ./tables { ClosedMinute }
 
 const retry_delay = 5s
 
@@ -25,17 +23,10 @@ pub fn file_name(minute: Minute) -> Text {
 pub type Outcome = published | failed | disk_hung
 
 // Keeps trying until the table is saved. Once the task is canceled it tries at most once more.
-pub fn publish(
-  folder: Path,
-  output: Output,
-  closed: ClosedMinute,
-  map: Wiring,
-  witnesses: Witnesses,
-  min_bytes: MinBytes,
-) -> Outcome {
+pub fn publish(closed: ClosedMinute, setup: Setup) -> Outcome {
   // What's saved is this minute's table, whole.
   claim before io.Folder.save_new(_, _, contents, _, _) {
-    contents == closed.expected_csv(map, witnesses, min_bytes)
+    contents == closed.expected_csv(setup.map, setup.witnesses, setup.min_bytes)
   }
 
   // It only counts as published once its name is safely on the disk.
@@ -44,13 +35,15 @@ pub fn publish(
   // A large table takes a while to write out, and datagrams keep arriving meanwhile.
   csv = tasks.uncanceled(
     forever,
-    () => cores.compute(() => Frozen.of(closed.to_csv(map, witnesses, min_bytes))),
+    () => cores.compute(
+      () => Frozen.of(closed.to_csv(setup.map, setup.witnesses, setup.min_bytes))
+    ),
   ) else panic("with no cancel and no deadline, the work is always finished")
 
   name = file_name(closed.minute)
   loop {
     is_last_try = tasks.is_canceled()
-    is_new = tasks.uncanceled(max_save_time, () => folders.save(folder, name, csv)) catch e {
+    is_new = tasks.uncanceled(max_save_time, () => folders.save(setup.folder, name, csv)) catch e {
       Log.line("couldn't publish {name}: {e}")
       has_hung = e is cores.Interrupted(_) | tasks.CancelReason(_)
       if has_hung and tasks.is_canceled() { return :disk_hung }
@@ -60,7 +53,7 @@ pub fn publish(
     }
 
     if is_new {
-      output.announce("published {name}")
+      setup.output.announce("published {name}")
     } else {
       Log.line("kept {name}, which was already there")
     }

@@ -6,14 +6,12 @@ import net
 import queue
 import system
 import tasks
-import ./collector { Collector, Wait }
+import ./collector { Collector }
 import ./datagrams
 import ./minutes { Millis }
-import ./outputs { Output }
 import ./publisher
-import ./tables { ClosedMinute, MinBytes }
-import ./wiring { Wiring }
-import ./witnesses { Witnesses }
+import ./setups { Setup }
+import ./tables { ClosedMinute }
 
 // When a queue is full, the stage before it waits. In the end the system drops datagrams, and the
 // tables show those as lost.
@@ -38,15 +36,7 @@ fn closed_minutes(take request: queue.Request<ClosedMinute>) -> queue.Response<C
 }
 
 // Works until the task is canceled, and then publishes what it has of the minutes that are open.
-pub fn run(
-  socket: net.Socket,
-  map: Wiring,
-  witnesses: Witnesses,
-  wait: Wait,
-  min_bytes: MinBytes,
-  folder: Path,
-  output: Output,
-) {
+pub fn run(socket: net.Socket, setup: Setup) {
   with Events = queue.Queue<Event>.new(max_waiting_events),
       ClosedMinutes = queue.Queue<ClosedMinute>.new(max_waiting_minutes) {
     // A cancel stops the first stage. Each of the others ends once it has emptied its queue.
@@ -55,8 +45,8 @@ pub fn run(
         listen(socket)
         queue.close(events)
       },
-      () => tasks.uncanceled(forever, () => collect(map, witnesses, wait)),
-      () => publish_all(folder, output, map, witnesses, min_bytes),
+      () => tasks.uncanceled(forever, () => collect(setup)),
+      () => publish_all(setup),
     )
 
     if unpublished > 0 {
@@ -93,11 +83,11 @@ fn listen(socket: net.Socket) {
 // Returns false if the task has been canceled.
 fn pass_on(take datagram: List<u8>?) -> Bool { queue.put(events, Event { at: now(), datagram }) }
 
-fn collect(map: Wiring, witnesses: Witnesses, wait: Wait) {
+fn collect(setup: Setup) {
   // It doesn't end while any count is left.
   claim last Collector.close_for_stop returned none
 
-  var state = Collector.new(map, witnesses, wait, now())
+  var state = Collector.new(setup.map, setup.witnesses, setup.wait, now())
   while queue.pop(events) is :ok(event) {
     while take state.close_if_due(event.at) is some(closed) { hand_over(closed, edit state) }
     if state.has_left_out_minutes() { log_summary(edit state) }
@@ -122,20 +112,14 @@ fn log_summary(edit state: Collector) {
 }
 
 // Returns how many tables had to be given up.
-fn publish_all(
-  folder: Path,
-  output: Output,
-  map: Wiring,
-  witnesses: Witnesses,
-  min_bytes: MinBytes,
-) -> Int {
+fn publish_all(setup: Setup) -> Int {
   var unpublished = 0, outcome = publisher.Outcome.published
   while tasks.uncanceled(forever, () => queue.pop(closed_minutes)) is :ok(closed) {
     // A worker that's stopping doesn't wait for a hung disk again with each table.
     if outcome is :disk_hung {
       Log.line("couldn't publish {publisher.file_name(closed.minute)}: the disk had hung")
     } else {
-      outcome = publisher.publish(folder, output, closed, map, witnesses, min_bytes)
+      outcome = publisher.publish(closed, setup)
     }
 
     if outcome is not :published { unpublished += 1 }
