@@ -10,7 +10,7 @@ import ./collector { Wait }
 import ./folders { Holder, OutFolder }
 import ./logs { Backlog, Unwritten }
 import ./outputs { Output }
-import ./publisher
+import ./publisher { Publisher }
 import ./setups { Setup }
 import ./tables { MinBytes }
 import ./wiring { Wiring }
@@ -51,7 +51,7 @@ claim never uses files except [
   io.read_text,
 ]
 
-claim never uses io.Folder.save_new except [publisher.publish]
+claim never uses io.Folder.save_new except [Publisher.publish]
 
 // Nothing is saved behind the back of the module that holds the folder's lock.
 claim never uses io.Folder.save_new except [folders.save]

@@ -9,7 +9,7 @@ import tasks
 import ./collector { Collector }
 import ./datagrams
 import ./minutes { Millis }
-import ./publisher
+import ./publisher { Publisher }
 import ./setups { Setup }
 import ./tables { ClosedMinute }
 
@@ -113,16 +113,9 @@ fn log_summary(edit state: Collector) {
 
 // Returns how many tables had to be given up.
 fn publish_all(setup: Setup) -> Int {
-  var unpublished = 0, outcome = publisher.Outcome.published
+  var publisher = Publisher.new(setup), unpublished = 0
   while tasks.uncanceled(forever, () => queue.pop(closed_minutes)) is :ok(closed) {
-    // A worker that's stopping doesn't wait for a hung disk again with each table.
-    if outcome is :disk_hung {
-      Log.line("couldn't publish {publisher.file_name(closed.minute)}: the disk had hung")
-    } else {
-      outcome = publisher.publish(closed, setup)
-    }
-
-    if outcome is not :published { unpublished += 1 }
+    if not publisher.publish(closed) { unpublished += 1 }
   }
 
   unpublished
