@@ -3,8 +3,8 @@
 import ./datagrams
 import ./layouts { Flow }
 import ./minutes { Millis, Minute, minute_of, start_of }
-import ./problems { Problems }
 import ./reporters { Reporter }
+import ./summaries { Summary }
 import ./tables { ClosedMinute }
 import ./tallies { Tallies, View }
 import ./wiring { Switch, Wiring }
@@ -27,10 +27,7 @@ pub type Collector {
   reporters: List<Reporter>,  // One for each switch.
   tallies: Tallies,
   is_closing_early: Bool = false,  // The worker is stopping, and all that was due has been closed.
-  // These are since the last call of `take_log_lines`.
-  problems: Problems,
-  left_out: LeftOut = LeftOut {},
-  was_clock_set_back: Bool = false,
+  summary: Summary,                // What has happened since the last call of `take_log_lines`.
 }
   // A datagram and its records are only put down to the switch that sent them.
   claim every index, reporter in @reporters {
@@ -45,8 +42,6 @@ pub type Collector {
   }
   // Nothing is forgotten of a minute that's still open.
   claim every reporter in @reporters { reporter.horizon <= start_of(@tallies.first_open) }
-
-data LeftOut { minutes: Int = 0, late_bytes: i128 = 0, stray_records: Int = 0 }
 
 // The bytes in these records that went along the path in that minute.
 spec fn bytes_along(path: RackPath, minute: Int, flows: [Flow], map: Wiring) -> Int {
@@ -81,7 +76,7 @@ pub fn Collector.new(map: Wiring, witnesses: Witnesses, wait: Wait, now: Millis)
     wait,
     reporters: List.filled_by(map.switch_names.size, _ => Reporter.new()),
     tallies: Tallies.new(first_not_due(wait, now)),
-    problems: Problems.new(),
+    summary: Summary.new(),
   }
 }
 
@@ -96,12 +91,12 @@ pub fn Collector.receive(edit self, bytes: [u8], now: Millis) {
     }
   }
 
-  datagram = datagrams.parse(bytes) else return @problems.note(:unrecognized, none)
+  datagram = datagrams.parse(bytes) else return @summary.problems.note(:unrecognized, none)
   id = datagram.run.switch
-  switch = @map.switch_with(id) else return @problems.note(:unknown_switch, id)
-  if datagram.sent > now + max_clock_lead_ms { return @problems.note(:from_the_future, id) }
+  switch = @map.switch_with(id) else return @summary.problems.note(:unknown_switch, id)
+  if datagram.sent > now + max_clock_lead_ms { return @summary.problems.note(:from_the_future, id) }
 
-  reports = @reporters[Int(switch)].receive(datagram, edit @problems)
+  reports = @reporters[Int(switch)].receive(datagram, edit @summary.problems)
   for index, report in reports {
     invariant every minute: Minute, view: View {
       if minute >= @tallies.first_open {
@@ -116,7 +111,7 @@ pub fn Collector.receive(edit self, bytes: [u8], now: Millis) {
       }
     }
 
-    count(report.flows, switch, @map, @witnesses, edit @tallies, edit @left_out)
+    count(report.flows, switch, @map, @witnesses, edit @tallies, edit @summary)
   }
 }
 
@@ -126,7 +121,7 @@ fn count(
   map: Wiring,
   witnesses: Witnesses,
   edit tallies: Tallies,
-  edit left_out: LeftOut,
+  edit summary: Summary,
 ) {
   // A record adds to its own switch's view of its own path, and to no other.
   claim tallies.first_open == old tallies.first_open
@@ -140,13 +135,13 @@ fn count(
 
   for flow in flows {
     (some(from), some(to)) = (map.rack_at(flow.source), map.rack_at(flow.destination)) else {
-      left_out.stray_records += 1
+      summary.stray_records += 1
       continue
     }
 
     path = RackPath { from, to }
     if witnesses.of(path).any(witness => witness.members.has(switch)) {
-      left_out.late_bytes += tallies.add(View { path, switch }, flow.volume)
+      summary.late_bytes += tallies.add(View { path, switch }, flow.volume)
     }
   }
 }
@@ -199,7 +194,7 @@ pub fn Collector.close_if_due(edit self, now: Millis) -> ClosedMinute? {
 
   not_due = first_not_due(@wait, now)
   if not_due - @tallies.first_open > max_catch_up_minutes and @tallies.is_empty() {
-    @left_out.minutes += not_due - @tallies.first_open
+    @summary.passed_over_minutes += not_due - @tallies.first_open
     @tallies = Tallies.new(not_due)
   }
 
@@ -207,12 +202,8 @@ pub fn Collector.close_if_due(edit self, now: Millis) -> ClosedMinute? {
 }
 
 fn Collector.start_again(edit self, now: Millis) {
-  self = Collector {
-    ..Collector.new(@map, @witnesses, @wait, now),
-    problems: @problems,
-    left_out: @left_out,
-    was_clock_set_back: true,
-  }
+  self = Collector { ..Collector.new(@map, @witnesses, @wait, now), summary: @summary }
+  @summary.was_clock_set_back = true
 }
 
 // Closes the oldest open minute without waiting, if it has begun, or it or a later one has traffic.
@@ -240,33 +231,15 @@ fn Collector.close(edit self) -> ClosedMinute {
   claim result.minute == old @tallies.first_open and @tallies.first_open == result.minute + 1
 
   minute = @tallies.first_open
-  for edit reporter in @reporters { reporter.forget_before(minute, edit @problems) }
+  for edit reporter in @reporters { reporter.forget_before(minute, edit @summary.problems) }
 
   coverage = @reporters.map(reporter => reporter.coverage(minute))
   ClosedMinute { minute, coverage, tally: @tallies.close() }
 }
 
-pub fn Collector.has_left_out_minutes(self) -> Bool { @left_out.minutes > 0 }
+pub fn Collector.has_passed_over_minutes(self) -> Bool { @summary.passed_over_minutes > 0 }
 
-// Describes what has been left out of the tables since the last call.
+// Describes what has happened since the last call.
 pub fn Collector.take_log_lines(edit self) -> List<Text> {
-  var lines = replace(edit @problems, Problems.new()).lines()
-  LeftOut { minutes: minute_count, late_bytes, stray_records } = replace(edit @left_out, LeftOut {})
-  if minute_count > 0 {
-    lines.push("{minute_count} minutes fell due at once with no traffic, and got no tables")
-  }
-
-  if replace(edit @was_clock_set_back, false) {
-    lines.push("the clock was set back, so collecting began again")
-  }
-
-  if late_bytes > 0 {
-    lines.push("{late_bytes} bytes reported after their minutes were closed")
-  }
-
-  if stray_records > 0 {
-    lines.push("{stray_records.with_noun("record", "records")} with an address that's in no rack")
-  }
-
-  lines
+  replace(edit @summary, Summary.new()).lines()
 }

@@ -58,7 +58,7 @@ test "a minute closes once, when its wait is over" {
   })
 }
 
-test "what's left out is logged once" {
+test "what isn't counted is logged once" {
   with_collector(collector => {
     _ = collector.close_if_due(120_000)
     collector.hear_from(1, 120_000, [conversation, Record { ..conversation, to: 9 }])
@@ -136,7 +136,7 @@ test "after any leap, the minutes up to the last with traffic get tables, and at
     collector.hear_from(1, now, records)
     expect collector.minutes_due(now + leap * 60_000) == List.filled_by(count, at => first + at)
     expect collector.tallies.first_open == first + leap
-    expect collector.left_out.minutes == leap - count
+    expect collector.summary.passed_over_minutes == leap - count
   })
 }
 

@@ -90,7 +90,7 @@ fn collect(setup: Setup) {
   var state = Collector.new(setup.map, setup.witnesses, setup.wait, now())
   while queue.pop(events) is :ok(event) {
     while take state.close_if_due(event.at) is some(closed) { hand_over(closed, edit state) }
-    if state.has_left_out_minutes() { log_summary(edit state) }
+    if state.has_passed_over_minutes() { log_summary(edit state) }
     if event.datagram is some(bytes) { state.receive(bytes, event.at) }
 
     // Let the listener empty the socket, whose buffer is much smaller than the queue.
