@@ -1,5 +1,8 @@
 // The worker's whole state. It takes datagrams and the time, gives back closed minutes, and uses no
 // ports.
+//
+// The claims spell out their numbers, such as 600_000 for ten minutes. If they used the constants,
+// one slip in a constant would change both the code and what it's checked against.
 import ./datagrams
 import ./layouts { Flow }
 import ./minutes { Millis, Minute, minute_of, start_of }
@@ -26,8 +29,7 @@ pub type Collector {
   wait: Wait,
   reporters: List<Reporter>,  // One for each switch.
   tallies: Tallies,
-  is_closing_early: Bool = false,  // The worker is stopping, and all that was due has been closed.
-  summary: Summary,                // What has happened since the last call of `take_log_lines`.
+  summary: Summary,  // What has happened since the last call of `take_log_lines`.
 }
   // A datagram and its records are only put down to the switch that sent them.
   claim every index, reporter in @reporters {
@@ -146,7 +148,8 @@ fn count(
   }
 }
 
-// Closes the oldest open minute, if its wait is over or the clock has been set back past it.
+// Closes the oldest open minute, if its wait is over or the clock has been set back past it. Call
+// this until it returns none.
 pub fn Collector.close_if_due(edit self, now: Millis) -> ClosedMinute? {
   claim if result is some(closed) { @bears_out(closed) }
 
@@ -185,28 +188,43 @@ pub fn Collector.close_if_due(edit self, now: Millis) -> ClosedMinute? {
     }
   }
 
-  // The clock was set back so far that even the next minute is closed. Its receipts are forgotten,
-  // so it can't just be reopened. Hand over what's been counted, and begin as a new worker would.
-  if minute_of(now) + 1 < @tallies.first_open {
-    if not @tallies.is_empty() { return @close() }
-    @start_again(now)
-  }
-
-  not_due = first_not_due(@wait, now)
-  if not_due - @tallies.first_open > max_catch_up_minutes and @tallies.is_empty() {
-    @summary.passed_over_minutes += not_due - @tallies.first_open
-    @tallies = Tallies.new(not_due)
-  }
-
-  if @tallies.first_open < not_due { @close() } else { none }
+  @follow_clock(now)
+  if @due_count(now) > 0 or @is_clock_set_back(now) { @close() } else { none }
 }
 
+// How many open minutes have had their wait. It's negative if some were closed ahead of the clock.
+fn Collector.due_count(self, now: Millis) -> Int { first_not_due(@wait, now) - @tallies.first_open }
+
+// True if the clock has been set back so far that even the next minute is closed.
+fn Collector.is_clock_set_back(self, now: Millis) -> Bool {
+  minute_of(now) + 1 < @tallies.first_open
+}
+
+// After a leap of the clock either way, this moves on to the minutes that should now be open. It
+// does nothing while any open minute has traffic, since those have to be closed first.
+fn Collector.follow_clock(edit self, now: Millis) {
+  if @is_clock_set_back(now) and @tallies.is_empty() {
+    @start_again(now)
+  } else if @due_count(now) > max_catch_up_minutes and @tallies.is_empty() {
+    @pass_over_due_minutes(now)
+  }
+}
+
+// A closed minute's receipts are forgotten, so it can't just be reopened.
 fn Collector.start_again(edit self, now: Millis) {
   self = Collector { ..Collector.new(@map, @witnesses, @wait, now), summary: @summary }
   @summary.was_clock_set_back = true
 }
 
+fn Collector.pass_over_due_minutes(edit self, now: Millis) {
+  proved require @due_count(now) > 0 and not @tallies.has_traffic()
+
+  @summary.passed_over_minutes += @due_count(now)
+  @tallies = Tallies.new(first_not_due(@wait, now))
+}
+
 // Closes the oldest open minute without waiting, if it has begun, or it or a later one has traffic.
+// Close the minutes that are due before calling this.
 pub fn Collector.close_for_stop(edit self, now: Millis) -> ClosedMinute? {
   claim if result is some(closed) { @bears_out(closed) }
 
@@ -220,9 +238,6 @@ pub fn Collector.close_for_stop(edit self, now: Millis) -> ClosedMinute? {
     }
   }
 
-  // Once minutes have been closed ahead of the clock, it would seem to have been set back.
-  if not @is_closing_early and take @close_if_due(now) is some(closed) { return closed }
-  @is_closing_early = true
   if start_of(@tallies.first_open) <= now or not @tallies.is_empty() { @close() } else { none }
 }
 

@@ -30,11 +30,11 @@ fn Collector.minutes_due(edit self, now: Millis) -> List<Minute> {
   due
 }
 
-// Returns the minutes that are closed by stopping.
+// Stops as the worker does, and returns the minutes that were closed.
 fn Collector.stop(edit self, now: Millis) -> List<Minute> {
-  var open = List<Minute>()
-  while @close_for_stop(now) is some(closed) { open.push(closed.minute) }
-  open
+  var all_closed = @minutes_due(now)
+  while @close_for_stop(now) is some(closed) { all_closed.push(closed.minute) }
+  all_closed
 }
 
 fn Collector.hear_from(edit self, id: u32, sent: Millis, records: [Record]) {

@@ -20,7 +20,8 @@ type Entry = line(Text) | dropped(Int)
 
 // Provide this as both `Log` and `Unwritten`. It's locked since saving a file may log too.
 pub locked type Backlog { entries: Deque<Entry> = Deque(), is_finished: Bool = false }
-  // When it's full, there's only room for the count of what's dropped.
+  // When it's full, there's only room for the count of what's dropped. The numbers are spelled out,
+  // so that a slip in `max_waiting_lines` can't change the claim too.
   claim @entries.size <= 10_000
     or (@entries.size == 10_001 and @entries.last() is some(:dropped(_)))
 

@@ -87,9 +87,12 @@ fn collect(setup: Setup) {
   // It doesn't end while any count is left.
   claim last Collector.close_for_stop returned none
 
+  // A leap of the clock is dealt with first, or stopping could close years of empty minutes.
+  claim before Collector.close_for_stop(_, _) { last Collector.close_if_due returned none }
+
   var state = Collector.new(setup.map, setup.witnesses, setup.wait, now())
   while queue.pop(events) is :ok(event) {
-    while take state.close_if_due(event.at) is some(closed) { hand_over(closed, edit state) }
+    hand_over_due(event.at, edit state)
     if state.has_passed_over_minutes() { log_summary(edit state) }
     if event.datagram is some(bytes) { state.receive(bytes, event.at) }
 
@@ -98,8 +101,13 @@ fn collect(setup: Setup) {
   }
 
   stopped = now()
+  hand_over_due(stopped, edit state)
   while take state.close_for_stop(stopped) is some(closed) { hand_over(closed, edit state) }
   queue.close(closed_minutes)
+}
+
+fn hand_over_due(at: Millis, edit state: Collector) {
+  while take state.close_if_due(at) is some(closed) { hand_over(closed, edit state) }
 }
 
 fn hand_over(take closed: ClosedMinute, edit state: Collector) {
