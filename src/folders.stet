@@ -6,13 +6,12 @@ import io
 import semaphore
 import system
 import tasks
+import ./background { Progress, Work }
 
 const check_interval = 1s
 
 // A check that's stuck on a dead disk is given up, since --out may name another by then.
 const max_check_time = 2m
-
-const finished = tasks.Notify.new()
 
 // A lock stays with its folder when that's moved. So tables are saved through the open folder, and
 // never by its name, which may lead to another worker's by then.
@@ -25,7 +24,6 @@ pub port type Holder {
   turns: semaphore.Semaphore,
   identity: io.Stat? = none,
   hold: Hold? = none,  // This is also none while a save has it.
-  is_finished: Bool = false,
 }
 
 pub fn Holder.new() -> Holder { Holder { turns: semaphore.Semaphore.new(1) } }
@@ -50,30 +48,13 @@ internal fn Holder.give_back(edit self, take hold: Hold) {
   if @holds(hold.identity) { @hold = hold }
 }
 
-internal fn Holder.finish(edit self) {
-  @is_finished = true
-  finished.wake_all()
-}
-
-internal fn Holder.has_finished(self) -> Bool { @is_finished }
-
-unique type Finish {} cleanup OutFolder.finish()
-
 // Fails if the folder can't be taken. Otherwise it's kept until `work` ends, even after a cancel.
 pub fn hold_during<R, E>(out: Path, work: fn() -> R fails E) -> R {
   tasks.uncanceled(forever, () => renew(out))
-  (outcome, _) = tasks.all(
-    () => {
-      _finish = Finish {}
-      work()
-    },
-    () => tasks.uncanceled(forever, () => tasks.cancel_when(() => keep(out), wait_to_finish)),
-  )
-
-  outcome
+  with Work = Progress.new() {
+    background.run_beside(work, () => background.until_work_ends(() => keep(out)))
+  }
 }
-
-fn wait_to_finish() { _ = finished.wait_until(() => OutFolder.has_finished()) }
 
 // A check that fails isn't logged, since the next save will say why.
 fn keep(out: Path) {

@@ -5,6 +5,7 @@ import net
 import system
 import tasks
 import unix { Stderr }
+import ./background { Progress, Work }
 
 // This is about a megabyte, and several times the lines that a day's tables can cause at once.
 const max_waiting_lines = 10_000
@@ -14,12 +15,12 @@ const max_last_wait = 5s
 
 const retry_delay = 1s
 
-const changed = tasks.Notify.new()
+const added = tasks.Notify.new()
 
 type Entry = line(Text) | dropped(Int)
 
 // Provide this as both `Log` and `Unwritten`. It's locked since saving a file may log too.
-pub locked type Backlog { entries: Deque<Entry> = Deque(), is_finished: Bool = false }
+pub locked type Backlog { entries: Deque<Entry> = Deque() }
   // When it's full, there's only room for the count of what's dropped. The numbers are spelled out,
   // so that a slip in `max_waiting_lines` can't change the claim too.
   claim @entries.size <= 10_000
@@ -28,8 +29,6 @@ pub locked type Backlog { entries: Deque<Entry> = Deque(), is_finished: Bool = f
 pub port Unwritten {
   next() -> Text?
   is_empty() readonly -> Bool
-  finish()
-  is_finished() readonly -> Bool
 }
 
 pub fn Backlog.new() -> Backlog { Backlog {} }
@@ -49,7 +48,7 @@ fn Backlog.add(edit self, line: Str) {
     @entries.push_back(:dropped(1))
   }
 
-  changed.wake_all()
+  added.wake_all()
 }
 
 pub Backlog is Unwritten {
@@ -61,36 +60,27 @@ pub Backlog is Unwritten {
   }
 
   fn is_empty(self) -> Bool { @entries.is_empty() }
-
-  fn finish(edit self) {
-    @is_finished = true
-    changed.wake_all()
-  }
-
-  fn is_finished(self) -> Bool { @is_finished }
 }
 
 // Writes the backlog to standard error while `work` runs, and then for as long as it's being read.
 pub fn write_during<R, E>(work: fn() -> R fails E) -> R {
   stream = if Exec.standard_stream(:error) is :ok(opened) { some(opened) } else { none }
-  (outcome, _) = tasks.all(
-    () => {
-      _finish = Finish {}
-      work()
-    },
-    () => tasks.uncanceled(forever, () => write_all(stream)),
-  )
-
-  outcome
+  with Work = Progress.new() { background.run_beside(work, () => write_all(stream)) }
 }
 
-unique type Finish {} cleanup Unwritten.finish()
-
 fn write_all(stream: net.ConnId?) {
-  while changed.wait_until(() => not Unwritten.is_empty() or Unwritten.is_finished()) {
-    line = Unwritten.next() else return
-    if not tasks.cancel_when(() => write(stream, "{line}\n"), wait_to_give_up) { return }
+  while next_line() is some(line) {
+    if not background.until_work_ends(max_last_wait, () => write(stream, "{line}\n")) { return }
   }
+}
+
+// Waits for a line. Returns none once the work has ended, and none is left.
+fn next_line() -> Text? {
+  if Unwritten.is_empty() {
+    _ = background.until_work_ends(() => added.wait_until(() => not Unwritten.is_empty()))
+  }
+
+  Unwritten.next()
 }
 
 // Returns false if it was canceled. A pipe that's closed may get a new reader, and a disk more
@@ -105,8 +95,4 @@ pub fn write(stream: net.ConnId?, bytes: [u8]) -> Bool {
     if written == bytes.size { return true }
     if tasks.sleep(retry_delay) is not :woke { return false }
   }
-}
-
-fn wait_to_give_up() {
-  if changed.wait_until(() => Unwritten.is_finished()) { _ = tasks.sleep(max_last_wait) }
 }

@@ -7,13 +7,9 @@ fn read_by(steps: List<ScriptStep>, work: fn()) -> List<Text> {
   Exec.register("reader", Script { steps })
   start = exec.Start { input: :pipe, input_permit: exec.any_input() }
   :started(reader) = exec.start("reader", start) else panic("it has a script")
-  _ = tasks.all(
-    () => {
-      work()
-      Unwritten.finish()
-    },
-    () => write_all(Exec.stream(reader, :input)),
-  )
+  with Work = Progress.new() {
+    background.run_beside(work, () => write_all(Exec.stream(reader, :input)))
+  }
 
   Exec.stdin_of(0).lines().map(line => copy line)
 }
