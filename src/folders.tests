@@ -11,13 +11,13 @@ test "during a long save, even while stopping, both the old folder and the new o
   time_to_stop = each(1s, 1h)
   tasks.limit_waits(time_to_stop, () => hold_during("out", () => {
     tasks.uncanceled(forever, () => {
-      hold = OutFolder.lend() else panic("it has just been taken")
-      _ = tasks.sleep(2s)
-      io.rename("out", "old")
-      _ = tasks.sleep(5s)
-      expect is_held("out") and is_held("old")
+      with_hold("out", _ => {
+        _ = tasks.sleep(2s)
+        io.rename("out", "old")
+        _ = tasks.sleep(5s)
+        expect is_held("out") and is_held("old")
+      })
 
-      OutFolder.give_back(hold)
       expect is_held("out") and not is_held("old")
       expect save("out", "table", "rows") and Fs.files.keys() == ["out/table"]
     })
