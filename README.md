@@ -162,10 +162,10 @@ The compiler proves these promises for every input. They take each switch at its
 [the limits](#where-the-proofs-stop) say what that leaves open.
 
 - **Traffic is counted once.** Each figure is the count of just the witness that its row names, and a
-  report that arrives twice is counted once, however late it's repeated. That the witnesses are found
-  correctly from the map is only tested.
+  report that arrives twice is never counted twice, however late it's repeated. That the witnesses are
+  found correctly from the map is only tested.
 - **A gap is never hidden.** A row is only `complete` or `substituted` if no report that it needs can
-  still be lost, undecoded or on its way. None of its switches is known to have restarted in that
+  still be lost, undecoded or on its way. No member of its witness is known to have restarted in that
   minute, and none has a jump over it. That a faultless switch's minutes are `complete` is only tested.
 - **Splitting keeps every byte.** A conversation's shares of each minute add up to its bytes, and each is
   within a byte of the exact part. The share of a minute that's already closed is set aside as late, and
@@ -178,10 +178,11 @@ The compiler proves these promises for every input. They take each switch at its
   half of one after a crash or on a full disk is only tested.
 
 ### Smaller things that are proved
-Given the witnesses and what each switch reported, every byte of a table is as "Reading a table"
-describes. So a path only lacks a row if a witness had the whole minute and counted less than
-`--min-bytes`. A switch's count is exactly that minute's share of its decoded records. No group is
-preferred to a single switch, and the witnesses after a whole one make no difference to a row.
+A switch's count for a path that it witnesses is exactly that minute's share of its decoded records for
+that path. Given the witnesses, their counts and gaps, and the minimum, every byte of a table is as
+"Reading a table" describes. So a path only lacks a row if a witness had the whole minute and counted less
+than the minimum. No group is preferred to a single switch, and the witnesses after a whole one make no
+difference to a row.
 
 If a run gives a layout's id a second meaning, that id is never used again. If its numbers and times
 disagree, nothing more of it is decoded. Either way, the switch gives no figure for any open minute that
@@ -218,7 +219,7 @@ The rest is only tested:
 - The worker reads the map and finds the witnesses correctly and quickly, puts groups in the right order,
   and prints them for `--witnesses`. One test lists every route of small random maps.
 - It accepts every valid datagram, reads and scales its records, finds their racks, and forgets old ones.
-- A gap is only marked when there is one, and has the right name.
+- It decodes all of a faultless switch's records, and gives each gap the name that the table above does.
 - Minutes close on time, `--min-bytes` reaches every table, and stopping publishes the right empty minutes.
 - Collecting goes on while the disk fails or hangs, and while nobody reads standard output or the log.
   The log says what it should, and loses nothing while it's read. Unread output doesn't change the exit code.
